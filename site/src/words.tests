@@ -1,0 +1,14 @@
+expect spell(listed("GOLD")) == "GOLD"
+expect read_word(each("", "GOL", "GOLDS", "gold", "GOLQ", "GÖL")) is none
+
+expect is_step(listed("GOLD"), listed("BOLD"))
+expect not is_step(listed("GOLD"), listed(each("GOLD", "BALD", "SAND")))
+
+expect write(with_letter(listed("SAND"), 2, 'Q')) == "SAQD"
+
+test "every entry of words.txt is a word, and they're in alphabetical order" {
+  expect word_count == word_list.words().list().size
+  for word in 1..word_count { expect spell(word - 1) < spell(word) }
+}
+
+test "a word is found by its spelling" (word: Word) { expect read_word(spell(word)) == word }
