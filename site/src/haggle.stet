@@ -1,0 +1,163 @@
+// One haggle, from the opening offers to the word at which they meet.
+import ./ladders { Ladders, is_ladder, ladder_from, no_ladder_is_shorter }
+import ./merchant { concession, is_concession }
+import ./prices { Prices }
+import ./words { Word, is_step }
+
+// What an offer does to the ladder, and how much of the merchant's patience that takes. Without
+// this cost, a shopper could lead the merchant all the way to the cheapest word in the list.
+pub table Stride | cost: Size {
+  closer         | 0
+  sideways       | 1
+  back           | 2
+}
+
+pub const walking_cost = 1
+
+pub type Move = offer(Word) | walk_away
+pub type Refusal = already_agreed | not_one_letter | out_of_patience
+
+// The shopper's move, and the merchant's answer. There's none if the shopper named the asking word.
+pub data Round { move: Move, cost: Size, answer: Word? }
+
+pub type Haggle {
+  pub readonly prices: Prices,
+  pub readonly ask: Word,
+  pub readonly offer: Word,
+  // The number of steps in a shortest ladder from the ask to the offer.
+  pub readonly gap: Size,
+  pub readonly patience: Size,
+  pub readonly rounds: List<Round> = [],
+  to_offer: Ladders,
+}
+  claim @to_offer.goal == @offer and @to_offer.steps_from(@ask) == @gap
+
+// Returns none if there's no ladder between the two words. This is the only way to begin a haggle.
+pub fn Haggle.open(prices: Prices, ask: Word, offer: Word, patience: Size) -> Haggle? {
+  claim if result is some(haggle) {
+    haggle.ask == ask and haggle.offer == offer and haggle.prices == prices
+  }
+
+  to_offer = Ladders.to(offer)
+  gap = try to_offer.steps_from(ask)
+  Haggle { prices, ask, offer, gap, patience, to_offer }
+}
+
+pub fn Haggle.is_agreed(self) -> Bool { @ask == @offer }
+
+pub fn Haggle.price_agreed(self) -> Int? {
+  claim (result is not none) == (@gap == 0)
+  claim if result is some(price) {
+    price == @prices.of_word(@ask) and price == @prices.of_word(@offer)
+  }
+
+  if @is_agreed() { @prices.of_word(@ask) } else { none }
+}
+
+pub fn stride(gap_before: Size, gap_after: Size) -> Stride {
+  if gap_after < gap_before { :closer } else if gap_after == gap_before { :sideways } else { :back }
+}
+
+// Makes the shopper's move, and the merchant's answer to it.
+pub fn Haggle.play(edit self, move: Move) fails Refusal {
+  claim if fails { identical(self, old self) }
+  claim @prices == old @prices
+
+  // A deal is final.
+  claim if old @is_agreed() { fails }
+
+  // The merchant answers by the rule, unless the shopper has just named the asking word.
+  claim if succeeds {
+    if @offer == old @ask {
+      @ask == old @ask
+    } else {
+      is_concession(@prices, @to_offer, old @ask, @ask)
+    }
+  }
+
+  claim if succeeds and move is :offer(word) { @offer == word and is_step(old @offer, word) }
+  claim if move is :walk_away { succeeds == (old @gap > 0 and old @patience > 0) }
+  claim if succeeds and move is :walk_away {
+    @offer == old @offer and @gap == old @gap - 1 and @patience == old @patience - 1
+  }
+
+  // The shopper is never stuck, even when the merchant has no patience left.
+  claim if old @gap > 0 and move is :offer(word) and word == nearer_offer(old self) { succeeds }
+
+  // Nobody can haggle forever.
+  claim if succeeds {
+    @patience <= old @patience and @gap + @patience < old @gap + old @patience
+  }
+
+  if @is_agreed() { fail Refusal.already_agreed }
+  cost = match move {
+    :offer(word) => @change_offer(word)
+    :walk_away => @walk_away()
+  }
+
+  answer = @concede()
+  @rounds.push(Round { move, cost, answer })
+}
+
+// Returns the patience that it took.
+fn Haggle.change_offer(edit self, word: Word) -> Size {
+  proved require @gap > 0
+
+  if not is_step(@offer, word) { fail Refusal.not_one_letter }
+  to_word = Ladders.to(word)
+  proof gap_after_an_offer(self, to_word)
+  gap = to_word.steps_from(@ask) else panic("one more step extends the ladder")
+  cost = stride(@gap, gap).cost
+  if cost > @patience { fail Refusal.out_of_patience }
+
+  @patience -= cost
+  (@offer, @gap, @to_offer) = (word, gap, to_word)
+  cost
+}
+
+fn Haggle.walk_away(edit self) -> Size {
+  if walking_cost > @patience { fail Refusal.out_of_patience }
+  @patience -= walking_cost
+  walking_cost
+}
+
+fn Haggle.concede(edit self) -> Word? {
+  if @is_agreed() { return none }
+  @ask = concession(@prices, @to_offer, @ask)
+  @gap -= 1
+  @ask
+}
+
+// In every haggle, opening or not, there's a ladder of `gap` steps between the two words, and none
+// that's shorter.
+pub proof fn gap_is_the_shortest_ladder(haggle: Haggle, other: [Word]) {
+  spec rungs = ladder_from(haggle.to_offer, haggle.ask, haggle.gap)
+  claim is_ladder(rungs, haggle.ask, haggle.offer) and rungs.size == haggle.gap + 1
+  claim if is_ladder(other, haggle.ask, haggle.offer) { other.size >= rungs.size }
+
+  if is_ladder(other, haggle.ask, haggle.offer) {
+    no_ladder_is_shorter(haggle.to_offer, other, haggle.ask)
+  }
+}
+
+// The rung that's next to the offer on a shortest ladder.
+pub spec fn nearer_offer(haggle: Haggle) -> Word {
+  require haggle.gap > 0
+  claim is_step(haggle.offer, result)
+
+  ladder_from(haggle.to_offer, haggle.ask, haggle.gap)[haggle.gap - 1]
+}
+
+// A new offer lengthens the ladder by a step at most, and the nearer offer shortens it.
+proof fn gap_after_an_offer(haggle: Haggle, to_word: Ladders) {
+  require is_step(haggle.offer, to_word.goal) and haggle.gap > 0
+  claim to_word.steps_from(haggle.ask) is some(gap)
+    and gap <= haggle.gap + 1
+    and (to_word.goal != nearer_offer(haggle) or gap < haggle.gap)
+
+  rungs = ladder_from(haggle.to_offer, haggle.ask, haggle.gap)
+  no_ladder_is_shorter(to_word, rungs + [to_word.goal], haggle.ask)
+  if to_word.goal == nearer_offer(haggle) {
+    no_ladder_is_shorter(to_word, rungs[..haggle.gap], haggle.ask)
+  }
+}
