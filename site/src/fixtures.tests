@@ -1,3 +1,4 @@
+import ./day { Day }
 import ./haggle { Haggle, Move }
 import ./prices { Prices }
 import ./words { listed }
@@ -12,3 +13,19 @@ pub fn opening(ask: Str, offer: Str, patience: Size) -> Haggle {
 }
 
 pub fn offer(word: Str) -> Move { :offer(listed(word)) }
+
+// Plays moves such as "BAND BARD walk".
+pub fn play_all(edit day: Day, moves: Str) {
+  for move in moves.words() {
+    day.play(if move == "walk" { :walk_away } else { offer(move) })
+  }
+}
+
+// The moves that reach the best price at each stall of market 8.
+pub const best_moves: List<Text> = [
+  "BAND BARD walk",
+  "walk RUGS RUNS",
+  "CATS MATS walk MARS",
+  "SPED SEED SLED SLID SAID",
+  "HALT walk walk HART DART",
+]

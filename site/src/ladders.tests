@@ -19,6 +19,8 @@ test "the lengths agree with Stet's own graph search" {
   ladders = Ladders.to(goal)
   for word in 0..word_count by 7 {
     path = steps.shortest_path(word, other => other == goal) else panic("there's no path")
-    expect ladders.steps_from(word) == path.size - 1
+
+    // That search always takes a step, so from the goal itself it goes out and back.
+    expect ladders.steps_from(word) == if word == goal { 0 } else { path.size - 1 }
   }
 }

@@ -1,0 +1,80 @@
+// A market is a day's letter prices, and the opening offers at each of its stalls. They all follow
+// from its number, so friends who visit the same market get the same haggles.
+import random { Rng }
+import time
+import ./haggle { Haggle }
+import ./ladders { Ladders }
+import ./prices { Prices }
+import ./words { Word, listed }
+
+// `gap` is the length of the opening ladder, and `asks` has the words that the merchant may open
+// at.
+pub table Stall | merchant: Str | item: Str       | gap: Size | patience: Size | asks: Str {
+  rug           | "Humphrey"    | "Woven rug"     | 4         | 3              | "GOLD"
+  teapot        | "Lily"        | "Glazed teapot" | 5         | 2              | "JADE MINT CASH FARM PONY"
+  lantern       | "Minerva"     | "Brass lantern" | 5         | 4              | "MOON STAR WISH SOUL"
+  lute          | "Reynard"     | "Walnut lute"   | 6         | 3              | "FAME LOVE SILK KING RING"
+  spyglass      | "Barnaby"     | "Old spyglass"  | 7         | 4              | "SHIP GEMS RUBY LOOT LAND"
+}
+
+const lowly_offers = "DUST LINT SOOT JUNK RAGS CLAY MOSS PEAS RUST CORK SOCK BEAN TWIG SUDS BONE "
+  + "HUSK MUCK PEEL SALT OATS FLEA RIND WORM WEED SLUG GRIT SPUD SLOP BRAN DIRT LEAF STUB"
+
+// An opening ask should be at least this much dearer than the offer, or there's little to haggle
+// over.
+const fair_markup = 6
+
+pub type MarketNumber = Int where it >= 1
+
+// `openings` has a haggle for each stall, in order.
+pub data Market { number: MarketNumber, openings: List<Haggle> }
+  where openings.size == Stall.all.size
+
+// Market 1 was on the first day of 2027.
+pub fn market_on(date: time.Date) -> MarketNumber {
+  first_day = time.Date { year: 2027, month: 1, day: 1 }
+  max(date.day_number() - first_day.day_number(), 0) + 1
+}
+
+pub fn Market.new(number: MarketNumber) -> Market {
+  var rng = random.new(number)
+
+  // About one shuffle in five makes every stall worth a haggle, so this soon ends.
+  loop {
+    prices = Prices.shuffled(edit rng)
+    if open_stalls(prices, edit rng) is some(openings) { return Market { number, openings } }
+  }
+}
+
+fn open_stalls(prices: Prices, edit rng: Rng) -> List<Haggle>? {
+  var unused_offers = word_set(lowly_offers)
+  var openings = List<Haggle>()
+  for stall in Stall.all {
+    offers = if stall == :rug { word_set("SAND") } else { copy unused_offers }
+    (ask, offer) = try rng.choice(fair_pairs(stall, offers, prices))
+    unused_offers.retain(word => word != offer)
+    openings.push(try Haggle.open(prices, ask, offer, stall.patience))
+  }
+
+  openings
+}
+
+// The asks and offers that are the right number of steps apart for this stall, at a fair markup.
+fn fair_pairs(stall: Stall, offers: [Word], prices: Prices) -> List<(Word, Word)> {
+  var pairs = List<(Word, Word)>()
+  for ask in word_set(stall.asks) {
+    to_ask = Ladders.to(ask)
+    for offer in offers {
+      is_fair = markup(prices, ask, offer) >= fair_markup
+      if is_fair and to_ask.steps_from(offer) == stall.gap { pairs.push((ask, offer)) }
+    }
+  }
+
+  pairs
+}
+
+fn markup(prices: Prices, ask: Word, offer: Word) -> Int {
+  prices.of_word(ask) - prices.of_word(offer)
+}
+
+fn word_set(text: Str) -> List<Word> { text.words().list().map(listed) }

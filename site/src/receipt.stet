@@ -1,0 +1,77 @@
+// What a day's shopping came to.
+import ./day { Day, Visit }
+import ./market { Stall }
+import ./words { Word }
+
+pub table Verdict | stars: Size | label: Str {
+  steal           | 3           | "A steal"
+  bargain         | 2           | "A bargain"
+  fair            | 1           | "A fair price"
+  fleeced         | 0           | "Fleeced"
+}
+
+// A bargain is at least halfway from the asking price to the best one.
+pub fn verdict(asked: Int, best: Int, paid: Int) -> Verdict {
+  if paid <= best { return :steal }
+  if paid >= asked { return :fleeced }
+  if paid - best <= asked - paid { :bargain } else { :fair }
+}
+
+pub fn Verdict.star_text(self) -> Text { "★".repeat(@stars) + "☆".repeat(3 - @stars) }
+
+pub data Line {
+  key stall: Stall,
+  ask: Word,
+  agreed: Word,
+  asked: Int,
+  paid: Int,
+  best: Int,
+  tries: Int,
+  has_tip: Bool,
+}
+
+pub fn Line.verdict(self) -> Verdict { verdict(@asked, @best, @paid) }
+
+// The help that the shopper had, such as "3 tries, with a tip", or nothing if there was none.
+pub fn Line.help(self) -> Text {
+  var notes = List<Text>()
+  if @tries > 1 { notes.push("{@tries} tries") }
+  if @has_tip { notes.push("with a tip") }
+  notes.join(", ")
+}
+
+pub data Receipt { market: Int, lines: List<Line>, asked: Int, paid: Int, best: Int }
+
+pub fn Receipt.new(day: Day) -> Receipt {
+  claim result.lines.size == day.purchases.size
+  claim every place, purchase in day.purchases {
+    line = result.lines[place]
+    line.stall == purchase.stall
+      and line.agreed == purchase.haggle.offer
+      and line.paid == purchase.haggle.prices.of_word(line.agreed)
+  }
+
+  claim result.paid == result.lines.sum(line => line.paid)
+
+  lines = day.purchases.map(line_for)
+  Receipt {
+    market: day.market.number,
+    asked: lines.sum(line => line.asked),
+    paid: lines.sum(line => line.paid),
+    best: lines.sum(line => line.best),
+    lines,
+  }
+}
+
+fn line_for(visit: Visit) -> Line {
+  Line {
+    stall: visit.stall,
+    ask: visit.opening.ask,
+    agreed: visit.haggle.ask,
+    asked: visit.asking_price(),
+    paid: visit.haggle.prices.of_word(visit.haggle.ask),
+    best: visit.best_price(),
+    tries: visit.tries,
+    has_tip: visit.has_tip,
+  }
+}
