@@ -1,5 +1,4 @@
 import ./fixtures { offer, opening }
-import ./words { spell }
 
 // Tries every move by the real rules, and remembers nothing.
 fn lowest_price_slowly(haggle: Haggle) -> Int {
