@@ -31,3 +31,7 @@ body {
 .stall-lantern { --cloth: #5b55c4; --wall: #232456 }
 .stall-lute { --cloth: #2f8460; --wall: #40292b }
 .stall-spyglass { --cloth: #2a6fae; --wall: #17324e }
+
+.stride-closer { --stride: #a5e887 }
+.stride-sideways { --stride: #e6dcc6 }
+.stride-back { --stride: #dd9fb4 }

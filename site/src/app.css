@@ -1,4 +1,4 @@
-.page { max-width: 78rem; margin: auto; padding: 0.75rem 1.25rem 1.25rem }
+.page { max-width: 78rem; margin: auto; padding: 0.75rem 1.25rem 1.25rem; background: none }
 
 header { display: flex; flex-wrap: wrap; align-items: center; gap: 0.5rem 1.5rem; margin-bottom: 0.75rem }
 hgroup { flex: 1 }

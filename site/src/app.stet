@@ -1,4 +1,5 @@
 import ./shopping
+import ./views/counter { Counter }
 import ./views/scene { Scene }
 
 view Page() {
@@ -10,7 +11,7 @@ view Page() {
     </header>
     if shopping.day.visit is some(visit) {
       <main class="stall-{visit.stall.name}">
-        <div class="booth"><Scene visit={visit}/></div>
+        <div class="booth"><Scene visit={visit}/><Counter visit={visit}/></div>
       </main>
     }
   </div>

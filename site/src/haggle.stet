@@ -99,6 +99,13 @@ pub fn Haggle.play(edit self, move: Move) fails Refusal {
   @rounds.push(Round { move, cost, answer })
 }
 
+// How things would stand after the move, or none if it would be refused.
+pub fn Haggle.after(self, move: Move) -> Haggle? {
+  var next = self
+  next.play(move) catch _ { return none }
+  next
+}
+
 // Returns the patience that it took.
 fn Haggle.change_offer(edit self, word: Word) -> Size {
   proved require @gap > 0

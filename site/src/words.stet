@@ -6,6 +6,9 @@ pub type Letter = u8 where 'A' <= it <= 'Z'
 pub type Position = Int where 0 <= it < word_length
 pub type Spelling = [Letter; word_length]
 
+pub const alphabet: List<Letter> =
+  "ABCDEFGHIJKLMNOPQRSTUVWXYZ".bytes.filter_map(byte => Letter.of(byte))
+
 const word_list: [u8] = embed "words.txt"
 const spellings: List<Spelling> = word_list.words().list().filter_map(read_spelling)
 

@@ -26,11 +26,19 @@ svg { display: block; width: 100% }
   align-self: center;
   margin: var(--stripe) 1rem 0.6rem 0.5rem;
   padding: 0.8rem 1rem 1rem;
-  border-radius: 1.1rem 1.1rem 1.1rem 0.2rem;
+  border-radius: 1rem;
   font-size: 1.8rem;
   color: var(--ink);
   background: var(--paper);
   box-shadow: 0 0.4rem 1rem #0005;
+}
+
+.speech::before {
+  content: "";
+  position: absolute;
+  inset: 50% calc(100% - 1px) auto auto;
+  border: 0.4em solid transparent;
+  border-right: 0.55em solid var(--paper);
 }
 
 h2 { margin: 0; font: 700 0.72rem var(--font-sans); letter-spacing: 0.06em; text-transform: uppercase; color: var(--faded-ink) }
@@ -41,7 +49,7 @@ h2 { margin: 0; font: 700 0.72rem var(--font-sans); letter-spacing: 0.06em; text
 .patience {
   grid-column: 1 / -1;
   margin: 0;
-  padding: 0.3rem 36% 0.3rem 0;
+  padding: 0.3rem 46% 0.3rem 0;
   border-top: 4px solid #b57a45;
   font-size: 0.85rem;
   font-weight: 600;

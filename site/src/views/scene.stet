@@ -26,17 +26,17 @@ view Picture(visit: Visit) {
     aria-label="{visit.stall.merchant} looks {mood(visit).name}"
   >
     <Lights/>
-    <g transform="translate(104 118)"><Merchant stall={visit.stall} mood={mood(visit)}/></g>
-    <g transform="translate(372 226)"><Ware stall={visit.stall}/></g>
+    <g transform="translate(352 118)"><Merchant stall={visit.stall} mood={mood(visit)}/></g>
+    <g transform="translate(80 226)"><Ware stall={visit.stall}/></g>
     for glass in 0..visit.opening.patience {
-      x = 262 - visit.opening.patience * 14 + glass * 28
+      x = 220 - visit.opening.patience * 14 + glass * 28
       <TeaGlass x={x} is_full={glass < visit.haggle.patience}/>
     }
   </svg>
 }
 
 view Lights() {
-  for (x, y) in [(212, 76), (252, 106), (292, 66)] key x {
+  for (x, y) in [(166, 76), (206, 106), (246, 66)] key x {
     <g transform="translate({x} {y})">
       <path d="M0 {-y} V0" stroke="#c98a1b"/>
       <circle r="24" fill="#ffd977" opacity="0.1"/>

@@ -1,0 +1,36 @@
+// Steps and questions that the page tests share. They shop at market 8, whose prices are
+//
+//   A1 B8 C7 D1 E8 F7 G7 H4 I5 J3 K9 L9 M2 N8 O6 P9 Q5 R1 S6 T2 U3 V3 W4 X6 Y4 Z2
+import test_tabs { BrowserTab, css, open_tab }
+
+pub fn open_market() -> BrowserTab { open_tab("/?market=8") }
+
+pub fn text_of(tab: BrowserTab, selector: Str) -> Text { tab.texts(css(selector)).join(" | ") }
+
+pub fn asking(tab: BrowserTab) -> Text { tab.name_of(css(".speech .priced-word")) }
+
+// The letters on the shopper's tiles.
+pub fn drafted(tab: BrowserTab) -> Text {
+  tab.texts(css(".offer .tile")).map(tile => "{Char(tile[0])}").join("")
+}
+
+// Clicks the tile and the letter that turn the shopper's word into this one.
+pub fn pick(tab: BrowserTab, word: Str) {
+  for position, letter in drafted(tab).bytes {
+    if letter == word[position] { continue }
+    tab.click(css("#position-{position}"))
+    tab.click(css("#key-{Char(word[position])}"))
+  }
+}
+
+// Makes moves such as "BAND BARD walk".
+pub fn make_moves(tab: BrowserTab, moves: Str) {
+  for move in moves.words() {
+    if move == "walk" {
+      tab.click("Walk away")
+    } else {
+      pick(tab, move)
+      tab.click("Offer {move}")
+    }
+  }
+}
