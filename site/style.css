@@ -35,3 +35,16 @@ body {
 .stride-closer { --stride: #a5e887 }
 .stride-sideways { --stride: #e6dcc6 }
 .stride-back { --stride: #dd9fb4 }
+
+.panel {
+  display: grid;
+  grid-template-columns: minmax(0, 1fr);
+  gap: 0.6rem;
+  align-content: space-between;
+  padding: 1.1rem;
+  border-radius: 1rem;
+  background: var(--panel);
+  box-shadow: 0 1rem 2.5rem #0006;
+}
+
+.panel > h2 { margin: 0; font: italic 1.2rem var(--font-heading); text-align: center }

@@ -1,6 +1,7 @@
 import ./shopping
 import ./views/counter { Counter }
 import ./views/scene { Scene }
+import ./views/standing { Standing }
 
 view Page() {
   <div class="page dark">
@@ -12,6 +13,7 @@ view Page() {
     if shopping.day.visit is some(visit) {
       <main class="stall-{visit.stall.name}">
         <div class="booth"><Scene visit={visit}/><Counter visit={visit}/></div>
+        <Standing visit={visit}/>
       </main>
     }
   </div>

@@ -1,0 +1,47 @@
+// A haggle as one ladder, with the merchant's words coming down it and the shopper's going up.
+import ./haggle { Haggle }
+import ./words { Word }
+
+pub type Side = merchant | shopper | both
+
+// `round` is when the word was named, counting from 1, or 0 for an opening word. `tea` is the
+// patience that was spent to get it named.
+pub data Rung { side: Side, word: Word, round: Size = 0, tea: Size = 0 }
+
+// The ladder from top to bottom, with none for each rung that nobody has reached yet.
+pub fn rungs_of(opening: Haggle, haggle: Haggle) -> List<Rung?> {
+  var upper = asks(opening, haggle)
+  var lower = offers(opening, haggle)
+  var middle = List<Rung?>.filled(max(haggle.gap - 1, 0), none)
+  if haggle.is_agreed() and upper.pop() is some(ask) and lower.pop() is some(offer) {
+    middle.push(Rung {
+      side: :both,
+      word: ask.word,
+      round: haggle.rounds.size,
+      tea: ask.tea + offer.tea,
+    })
+  }
+
+  upper.map(rung => some(rung)) + middle + lower.reversed().map(rung => some(rung))
+}
+
+fn asks(opening: Haggle, haggle: Haggle) -> List<Rung> {
+  var rungs: List<Rung> = [Rung { side: :merchant, word: opening.ask }]
+  for index, round in haggle.rounds {
+    word = round.answer else continue
+    tea = if round.move is :walk_away { round.cost } else { 0 }
+    rungs.push(Rung { side: :merchant, word, round: index + 1, tea })
+  }
+
+  rungs
+}
+
+fn offers(opening: Haggle, haggle: Haggle) -> List<Rung> {
+  var rungs: List<Rung> = [Rung { side: :shopper, word: opening.offer }]
+  for index, round in haggle.rounds {
+    :offer(word) = round.move else continue
+    rungs.push(Rung { side: :shopper, word, round: index + 1, tea: round.cost })
+  }
+
+  rungs
+}
