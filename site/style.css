@@ -26,6 +26,13 @@ body {
   background: radial-gradient(90rem 40rem at 50% -10rem, #3a2a63, transparent) no-repeat var(--night);
 }
 
+button:not(.primary, .plain, .ghost, [role="tab"]) {
+  border-color: #6a5fa3;
+  background: var(--panel-edge);
+
+  &:hover:enabled { background: #4c4380 }
+}
+
 .stall-rug { --cloth: #b93a3a; --wall: #4b1f33 }
 .stall-teapot { --cloth: #c8578b; --wall: #1b4048 }
 .stall-lantern { --cloth: #5b55c4; --wall: #232456 }
@@ -48,3 +55,5 @@ body {
 }
 
 .panel > h2 { margin: 0; font: italic 1.2rem var(--font-heading); text-align: center }
+
+.ware-icon { display: block; flex: none; width: var(--icon-size, 2rem); height: var(--icon-size, 2rem) }

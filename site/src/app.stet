@@ -1,5 +1,8 @@
+import ./day { Visit }
 import ./shopping
+import ./views/basket { Basket }
 import ./views/counter { Counter }
+import ./views/deal { Deal }
 import ./views/scene { Scene }
 import ./views/standing { Standing }
 
@@ -7,14 +10,25 @@ view Page() {
   <div class="page dark">
     <header>
       <hgroup>
-        <h1>"Meet Me at a Word"</h1><p>"Night market no. {shopping.day.market.number}"</p>
+        <h1>"Meet Me at a Word"</h1>
+        <p>"Night market no. {shopping.day.market.number}"</p>
       </hgroup>
+      <Basket/>
     </header>
-    if shopping.day.visit is some(visit) {
-      <main class="stall-{visit.stall.name}">
-        <div class="booth"><Scene visit={visit}/><Counter visit={visit}/></div>
-        <Standing visit={visit}/>
-      </main>
-    }
+    if shopping.day.visit is some(visit) { <AtStall key={visit.stall} visit={visit}/> }
   </div>
+}
+
+view AtStall(visit: Visit) {
+  <main class="stall-{visit.stall.name}">
+    <div class="booth">
+      <Scene visit={visit}/>
+      if visit.haggle.price_agreed() is some(price) {
+        <Deal visit={visit} price={price}/>
+      } else {
+        <Counter visit={visit}/>
+      }
+    </div>
+    <Standing visit={visit}/>
+  </main>
 }

@@ -5,11 +5,13 @@ import ./day { Day }
 import ./drafts { Draft, choices_in }
 import ./haggle { Move }
 import ./market { MarketNumber, market_on }
+import ./receipt { Receipt }
 import ./words { Letter, Position }
 
 pub var day = Day(linked_market() else todays_market())
 pub var draft = Draft {}
 
+pub live receipt = Receipt(@day)
 pub live choices = @day.visit.map(visit => choices_in(visit.haggle)) else []
 pub live choice = @choices.first_where(choice => choice.draft == @draft)
 
@@ -29,6 +31,18 @@ pub fn offer_draft() {
 }
 
 pub fn walk_away() { play(:walk_away) }
+
+pub fn start_over() {
+  @day.start_over()
+  begin_turn()
+}
+
+pub fn take_tip() { @day.take_tip() }
+
+pub fn pay() {
+  @day.pay()
+  begin_turn()
+}
 
 fn play(move: Move) {
   // A move that's refused changes nothing, and the counter is already saying why.

@@ -16,7 +16,6 @@ h2 { width: min-content; margin: 0 0.5rem 0 0; font: italic 1rem / 1.2 var(--fon
 
 .moves { display: grid; grid-template-columns: 1fr 1fr; gap: 0.75rem }
 .moves button { min-height: 3.25rem; padding-inline: 0.5rem; font-size: 1.05rem; line-height: 1.2 }
-.moves button:not(.primary) { border-color: #6a5fa3; background: var(--panel-edge) }
 .moves small { display: block; font-size: 0.75rem; font-weight: 400; color: var(--moonlight) }
 
 @media (max-width: 40rem) {

@@ -1,7 +1,9 @@
 // The panel beside the stall, which shows how the haggle stands.
+import icons { Icon }
 import ../day { Visit }
 import ../haggle { Haggle }
 import ../shopping
+import ../words { spell }
 import ./ladder { Ladder }
 
 pub view Standing(visit: Visit) {
@@ -10,6 +12,18 @@ pub view Standing(visit: Visit) {
   <section class="standing panel" aria-label="The ladder">
     <h2>{headline(@shown, shopping.preview is not none)}</h2>
     <Ladder visit={visit} haggle={@shown} rounds_played={visit.haggle.rounds.size}/>
+    <div class="row">
+      <button disabled={visit.haggle.rounds.is_empty()} on.click={shopping.start_over()}>
+        <Icon name={icons.rotate_ccw}/>"Start over"
+      </button>
+      <div class="end" role="status" tabindex="-1">
+        if visit.has_tip {
+          <span class="tip">"Psst! Meet at "<strong>{spell(visit.best.ask)}</strong>"."</span>
+        } else {
+          <button on.click={shopping.take_tip()}><Icon name={icons.ear}/>"Ask for a tip"</button>
+        }
+      </div>
+    </div>
   </section>
 }
 

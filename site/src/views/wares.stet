@@ -11,6 +11,12 @@ pub view Ware(stall: Stall) {
   }
 }
 
+pub view WareIcon(stall: Stall) {
+  <svg class="ware-icon" viewBox="-68 -133 136 136" role="img" aria-label={stall.item}>
+    <Ware stall={stall}/>
+  </svg>
+}
+
 view Rug() {
   <path d="M-41 -124 H42 M-41 -5 H42" stroke="#fbf1da" stroke-width="10" stroke-dasharray="2 3"/>
   <rect x="-43" y="-120" width="86" height="111" rx="2" fill="#c8423b"/>

@@ -1,0 +1,21 @@
+.basket { display: flex; justify-content: center; gap: 0.6rem; margin: 0; padding: 0; list-style: none }
+
+li { position: relative; padding: 0.4rem; border-radius: 50%; background: #0004; opacity: 0.55; filter: grayscale(1) }
+li.bought, li[aria-current] { opacity: 1; filter: none }
+li[aria-current] { box-shadow: 0 0 0 2px var(--merchant) }
+
+b {
+  position: absolute;
+  inset: auto -0.35rem -0.2rem auto;
+  width: 1.35rem;
+  border-radius: 50%;
+  font-size: 0.72rem;
+  line-height: 1.35rem;
+  text-align: center;
+  color: var(--ink);
+  background: #ffdf85;
+}
+
+@media (max-width: 40rem) {
+  .basket { --icon-size: 1.3rem; order: 1; width: 100% }
+}

@@ -1,0 +1,46 @@
+import test_tabs { css }
+import ../playing { asking, drafted, make_moves, open_market, pick, text_of }
+
+with test_tabs
+
+test "a deal is rated, and paying for it leads to the next stall" {
+  tab = open_market()
+  make_moves(tab, "BAND BALD")
+  expect tab.name_of(css(".deal .priced-word")) == "BALD, 19 coins"
+  expect text_of(tab, ".rating, .deal h2") == "★☆☆ | A fair price"
+  expect tab.is_visible("Humphrey first asked 23. The best haggler would pay 11.")
+  expect text_of(tab, ".basket b") == ""
+  tab.click("Pay 19 coins")
+  expect text_of(tab, ".basket b") == "19"
+  expect tab.name_of(css(".basket [aria-current] svg")) == "Glazed teapot"
+  expect asking(tab) == "PONY, 27 coins" and drafted(tab) == "RAGS"
+}
+
+test "haggling again can turn a poor deal into the best one" {
+  tab = open_market()
+  make_moves(tab, "BAND BOND")
+  expect text_of(tab, ".rating, .deal h2") == "☆☆☆ | Fleeced"
+  tab.click("Haggle again")
+  make_moves(tab, "BAND BARD walk")
+  expect text_of(tab, ".rating, .deal h2") == "★★★ | A steal"
+  expect tab.is_visible("Pay 11 coins") and not tab.is_visible("Haggle again")
+}
+
+test "starting over refills the tea, and drops a draft" {
+  tab = open_market()
+  expect tab.is_disabled("Start over")
+  make_moves(tab, "walk WAND")
+  pick(tab, "WARD")
+  tab.click("Start over")
+  expect asking(tab) == "GOLD, 23 coins" and drafted(tab) == "SAND"
+  expect tab.count(css(".glass.full")) == 3
+}
+
+test "a tip names the best word, for this stall alone" {
+  tab = open_market()
+  tab.click("Ask for a tip")
+  expect text_of(tab, ".tip") == "Psst! Meet at BARD."
+  make_moves(tab, "BAND BALD")
+  tab.click("Pay 19 coins")
+  expect tab.is_visible("Ask for a tip")
+}
