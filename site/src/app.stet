@@ -1,6 +1,7 @@
 import ./day { Visit }
 import ./shopping
 import ./views/basket { Basket }
+import ./views/closing { Closing }
 import ./views/counter { Counter }
 import ./views/deal { Deal }
 import ./views/scene { Scene }
@@ -15,7 +16,11 @@ view Page() {
       </hgroup>
       <Basket/>
     </header>
-    if shopping.day.visit is some(visit) { <AtStall key={visit.stall} visit={visit}/> }
+    if shopping.day.visit is some(visit) {
+      <AtStall key={visit.stall} visit={visit}/>
+    } else {
+      <Closing purchases={shopping.day.purchases}/>
+    }
   </div>
 }
 

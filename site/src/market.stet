@@ -30,6 +30,8 @@ pub type MarketNumber = Int where it >= 1
 pub data Market { number: MarketNumber, openings: List<Haggle> }
   where openings.size == Stall.all.size
 
+pub fn Market.prices(self) -> Prices { @openings[0].prices }
+
 // Market 1 was on the first day of 2027.
 pub fn market_on(date: time.Date) -> MarketNumber {
   first_day = time.Date { year: 2027, month: 1, day: 1 }

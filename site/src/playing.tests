@@ -37,3 +37,11 @@ pub fn make_moves(tab: BrowserTab, moves: Str) {
   // A deal takes a moment to fade in.
   if tab.count(css(".deal")) > 0 { wait(1s) }
 }
+
+// Makes each list of moves at a stall, and pays.
+pub fn buy(tab: BrowserTab, haggles: [Text]) {
+  for moves in haggles {
+    make_moves(tab, moves)
+    tab.click(css(".deal .primary"))
+  }
+}

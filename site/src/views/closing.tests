@@ -1,0 +1,35 @@
+import test_tabs { css, role }
+import ../fixtures { best_moves }
+import ../playing { buy, make_moves, open_market, text_of }
+
+with test_tabs
+
+test "the day ends with an itemized receipt" {
+  tab = open_market()
+  make_moves(tab, "walk")
+  tab.click("Start over")
+  buy(tab, ["BAND BALD"])
+  tab.click("Ask for a tip")
+  buy(tab, best_moves[1..])
+  expect tab.texts(css(".slip li")) == [
+    "Woven rug at BALD 19 B8 + A1 + L9 + D1 ★☆☆ Asked GOLD 23, best 11, 2 tries",
+    "Glazed teapot at RUNS 18 R1 + U3 + N8 + S6 ★★★ Asked PONY 27, best 18, with a tip",
+    "Brass lantern at MARS 10 M2 + A1 + R1 + S6 ★★★ Asked MOON 22, best 10",
+    "Walnut lute at SAID 13 S6 + A1 + I5 + D1 ★★★ Asked SILK 29, best 13",
+    "Old spyglass at DART 5 D1 + A1 + R1 + T2 ★★★ Asked SHIP 24, best 5",
+  ]
+  expect text_of(tab, ".totals .amount")
+    == "Total paid 65 | First asked 125 | Haggled off 60 | Best possible 57"
+  expect text_of(tab, ".thanks") == "Thank you! No refunds."
+}
+
+test "each stall's best haggle is shown at the end" {
+  tab = open_market()
+  buy(tab, ["BAND BALD"])
+  buy(tab, best_moves[1..])
+  expect text_of(tab, ".best-moves") == "Moves: BAND, BARD, walk away."
+  expect tab.name_of(css(".ladder")) == "GOLD, BOLD, BALD, BARD, BAND, SAND"
+  tab.click(role(:tab, "Walnut lute"))
+  expect tab.name_of(css(".ladder")) == "SILK, SINK, SANK, SAND, SAID, SLID, SLED, SEED, SPED, SPUD"
+  expect text_of(tab, ".best") == "Best price: 13"
+}
