@@ -1,7 +1,7 @@
 // Steps and questions that the page tests share. They shop at market 8, whose prices are
 //
 //   A1 B8 C7 D1 E8 F7 G7 H4 I5 J3 K9 L9 M2 N8 O6 P9 Q5 R1 S6 T2 U3 V3 W4 X6 Y4 Z2
-import test_tabs { BrowserTab, css, open_tab, wait }
+import test_tabs { BrowserTab, css, open_tab }
 
 pub fn open_market() -> BrowserTab { open_tab("/?market=8") }
 
@@ -33,9 +33,6 @@ pub fn make_moves(tab: BrowserTab, moves: Str) {
       tab.click("Offer {move}")
     }
   }
-
-  // A deal takes a moment to fade in.
-  if tab.count(css(".deal")) > 0 { wait(1s) }
 }
 
 // Makes each list of moves at a stall, and pays.

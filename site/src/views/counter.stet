@@ -5,6 +5,7 @@ import ../drafts { advice }
 import ../haggle { Haggle, walking_cost }
 import ../shopping
 import ../words { spell }
+import ./clicks { is_first_click }
 import ./price_board { PriceBoard }
 import ./tiles { Coins, Tile }
 
@@ -59,7 +60,11 @@ view Moves(haggle: Haggle) {
       <Icon name={icons.hand_coins}/>
       if shopping.preview is some(next) { "Offer {spell(next.offer)}" } else { "Make an offer" }
     </button>
-    <button aria-label="Walk away" disabled={not can_walk} on.click={shopping.walk_away()}>
+    <button
+      aria-label="Walk away"
+      disabled={not can_walk}
+      on.click={if is_first_click(event) { shopping.walk_away() }}
+    >
       <Icon name={icons.footprints}/>
       <span>
         "Walk away"

@@ -62,3 +62,9 @@ test "a merchant with no tea left hears only offers that come closer" {
   tab.click(css("#position-2"))
   expect drafted(tab) == "SAID" and text_of(tab, ".lit .makes") == "↑SAND"
 }
+
+test "a double click walks away only once" {
+  tab = open_market()
+  tab.double_click("Walk away")
+  expect tab.count(css(".glass.full")) == 2
+}

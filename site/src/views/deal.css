@@ -8,7 +8,6 @@
   text-align: center;
   outline: none;
   background: radial-gradient(closest-side, #ff9d8a26, transparent);
-  animation: arrive 0.5s;
 }
 
 p, h2 { margin: 0 }
@@ -21,8 +20,8 @@ h2 { font: italic 700 1.9rem / 1 var(--font-heading) }
 .row { justify-content: center }
 button { min-height: 3rem; padding-inline: 1.25rem; font-size: 1.05rem }
 
-/* The buttons ignore the pointer as they fade in, so the second half of a double click can't pay. */
-@keyframes arrive {
-  from { opacity: 0; pointer-events: none }
-  to { pointer-events: none }
+@media (prefers-reduced-motion: no-preference) {
+  .rating { animation: pop 0.6s cubic-bezier(0.3, 2, 0.6, 1) }
 }
+
+@keyframes pop { from { scale: 0.4; rotate: -12deg } }

@@ -3,6 +3,7 @@ import icons { Icon }
 import ../day { Visit }
 import ../receipt { Verdict, verdict }
 import ../shopping
+import ./clicks { is_first_click }
 import ./tiles { PricedWord }
 
 pub view Deal(visit: Visit, price: Int) {
@@ -14,11 +15,11 @@ pub view Deal(visit: Visit, price: Int) {
     <div class="agreed"><PricedWord word={visit.haggle.ask} prices={visit.haggle.prices}/></div>
     <p class="summary">{summary(visit, price)}</p>
     <div class="row">
-      <button class="primary" on.click={shopping.pay()}>
+      <button class="primary" on.click={if is_first_click(event) { shopping.pay() }}>
         <Icon name={icons.coins}/>"Pay {price} coins"
       </button>
       if rating != :steal {
-        <button on.click={shopping.start_over()}>
+        <button on.click={if is_first_click(event) { shopping.start_over() }}>
           <Icon name={icons.rotate_ccw}/>"Haggle again"
         </button>
       }
