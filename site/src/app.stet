@@ -1,20 +1,31 @@
+import widgets/shortcuts
 import ./day { Visit }
 import ./shopping
 import ./views/basket { Basket }
 import ./views/closing { Closing }
 import ./views/counter { Counter }
 import ./views/deal { Deal }
+import ./views/help { Help }
+import ./views/keys
 import ./views/scene { Scene }
 import ./views/standing { Standing }
 
 view Page() {
-  <div class="page dark">
+  var listener = shortcuts.Listener()
+
+  fn hear(event: KeyEvent) {
+    if event.repeat or not shopping.is_haggling { return }
+    if @listener.press(event, keys.commands) is some(chosen) { keys.perform(chosen) }
+  }
+
+  <div class="page dark" on.keydown={hear(event)}>
     <header>
       <hgroup>
         <h1>"Meet Me at a Word"</h1>
         <p>"Night market no. {shopping.day.market.number}"</p>
       </hgroup>
       <Basket/>
+      <Help/>
     </header>
     if shopping.day.visit is some(visit) {
       <AtStall key={visit.stall} visit={visit}/>

@@ -34,6 +34,11 @@ pub fn choices_in(haggle: Haggle) -> List<Choice> {
   choices
 }
 
+// Points at a letter that can make a step closer, so that the price board has something lit.
+pub fn blank_draft(choices: [Choice]) -> Draft {
+  Draft { position: choices.first_where(choice => choice.stride == :closer)?.draft.position else 0 }
+}
+
 // Says what offering the draft would do, or why it can't be offered.
 pub fn advice(visit: Visit, draft: Draft, choice: Choice?) -> Text {
   (haggle, merchant) = (visit.haggle, visit.stall.merchant)

@@ -2,7 +2,7 @@
 import locale
 import router
 import ./day { Day }
-import ./drafts { Draft, choices_in }
+import ./drafts { Draft, blank_draft, choices_in }
 import ./haggle { Move }
 import ./market { MarketNumber, market_on }
 import ./receipt { Receipt }
@@ -12,6 +12,7 @@ pub var day = Day(linked_market() else todays_market())
 pub var draft = Draft {}
 
 pub live receipt = Receipt(@day)
+pub live is_haggling = @day.visit is some(visit) and not visit.haggle.is_agreed()
 pub live choices = @day.visit.map(visit => choices_in(visit.haggle)) else []
 pub live choice = @choices.first_where(choice => choice.draft == @draft)
 
@@ -22,9 +23,16 @@ pub live preview = if @choice is some(choice) {
   none
 }
 
-pub fn pick_position(position: Position) { @draft = Draft { position } }
+pub fn pick_position(position: Position) {
+  @draft = Draft { position }
+  Window.focus("position-{position}")
+}
 
-pub fn pick_letter(letter: Letter) { @draft.letter = letter }
+// The letter's key takes the focus, so that Enter presses it again, which makes the offer.
+pub fn pick_letter(letter: Letter) {
+  @draft.letter = letter
+  Window.focus("key-{Char(letter)}")
+}
 
 pub fn offer_draft() {
   if @choice is some(choice) { play(:offer(choice.word)) }
@@ -50,9 +58,9 @@ fn play(move: Move) {
   begin_turn()
 }
 
-// Points at a letter that's worth changing, so that the price board always has something lit.
 fn begin_turn() {
-  pick_position(@choices.min_by(choice => choice.stride.cost)?.draft.position else 0)
+  @draft = blank_draft(@choices)
+  if @is_haggling { Window.focus("position-{@draft.position}") }
 }
 
 fn linked_market() -> MarketNumber? { MarketNumber.of(try router.query("market")?.to_int()) }
