@@ -3,12 +3,14 @@ import ./bargains { best_ending }
 import ./haggle { Haggle, Move, Refusal }
 import ./market { Market, MarketNumber, Stall }
 
+pub type Tries = Int where it >= 1
+
 pub type Visit {
   pub readonly stall: Stall,
   pub readonly opening: Haggle,
   pub readonly haggle: Haggle,
   pub readonly best: Haggle,
-  pub readonly tries: Int = 1,
+  pub readonly tries: Tries = 1,
   // Whether the shopper has asked which word the best price is at.
   pub readonly has_tip: Bool = false,
 }
@@ -56,6 +58,10 @@ pub fn Day.start_over(edit self) {
     visit.haggle = visit.opening
     visit.tries += 1
   }
+}
+
+pub fn Day.restore_tries(edit self, tries: Tries) {
+  if edit @visit is some(visit) { visit.tries = tries }
 }
 
 pub fn Day.take_tip(edit self) {

@@ -1,19 +1,24 @@
 // The page's state: which market the shopper is at, and how far the day has got.
 import locale
 import router
+import storage
 import ./day { Day }
 import ./drafts { Draft, blank_draft, choices_in }
 import ./haggle { Move }
 import ./market { MarketNumber, market_on }
 import ./receipt { Receipt }
+import ./saving { Diary, resume, saved_visits }
 import ./words { Letter, Position }
 
-pub var day = Day(linked_market() else todays_market())
-pub var draft = Draft {}
+live diary = storage.slot("diary", Diary {}, on.outside_change: catch_up())
+
+pub var day: Day = day_at(linked_market() else todays_market())
 
 pub live receipt = Receipt(@day)
 pub live is_haggling = @day.visit is some(visit) and not visit.haggle.is_agreed()
 pub live choices = @day.visit.map(visit => choices_in(visit.haggle)) else []
+
+pub var draft: Draft = blank_draft(@choices)
 pub live choice = @choices.first_where(choice => choice.draft == @draft)
 
 // The haggle as it would stand after the draft, if the merchant would hear it.
@@ -42,25 +47,48 @@ pub fn walk_away() { play(:walk_away) }
 
 pub fn start_over() {
   @day.start_over()
+  save()
   begin_turn()
 }
 
-pub fn take_tip() { @day.take_tip() }
+pub fn take_tip() {
+  @day.take_tip()
+  save()
+}
 
 pub fn pay() {
   @day.pay()
+  save()
   begin_turn()
 }
 
 fn play(move: Move) {
   // A move that's refused changes nothing, and the counter is already saying why.
   @day.play(move) catch _ { return }
+  save()
   begin_turn()
 }
 
 fn begin_turn() {
   @draft = blank_draft(@choices)
   if @is_haggling { Window.focus("position-{@draft.position}") }
+}
+
+fn day_at(market: MarketNumber) -> Day { resume(market, @diary.value.visits_to(market)) }
+
+fn save() {
+  (market, visits) = (@day.market.number, saved_visits(@day))
+  @diary.change(it => it.markets[market] = copy visits)
+}
+
+// Follows what another tab has done at this market.
+fn catch_up() {
+  if @diary.value.visits_to(@day.market.number) != saved_visits(@day) { load(@day.market.number) }
+}
+
+fn load(market: MarketNumber) {
+  @day = day_at(market)
+  @draft = blank_draft(@choices)
 }
 
 fn linked_market() -> MarketNumber? { MarketNumber.of(try router.query("market")?.to_int()) }

@@ -1,0 +1,48 @@
+import test_tabs { css }
+import ./fixtures { best_moves }
+import ./playing { asking, buy, drafted, make_moves, open_market, pick, text_of }
+
+fn paid_after(moves: List<Text>) -> SavedVisit {
+  SavedVisit { moves, tries: 1, has_tip: false, is_paid: true }
+}
+
+test "a saved day is resumed only as far as it kept the rules" {
+  damaged = paid_after(each(["BAND", "BARK"], ["BAND", "????"], ["BAND"]))
+  day = resume(8, [damaged, paid_after(["BALD"])])
+  expect day.purchases.is_empty() and saved_visits(day)[0].moves == ["BAND"]
+}
+
+test "a reload keeps the haggle, the tries and the tip, and at last the receipt" with test_tabs {
+  set_time_limit(120s)
+  tab = open_market()
+  make_moves(tab, "WAND")
+  tab.click("Start over")
+  make_moves(tab, "BAND walk")
+  tab.click("Ask for a tip")
+  tab.reload()
+  expect asking(tab) == "BOND, 23 coins" and drafted(tab) == "BAND"
+  expect tab.count(css(".glass.full")) == 2 and text_of(tab, ".lit.stride-closer .makes") == "↑BOND"
+  buy(tab, ["walk"])
+  buy(tab, best_moves[1..])
+  tab.reload()
+  expect tab.texts(css(".slip small"))[0] == "Asked GOLD 23, best 11, 2 tries, with a tip"
+  expect text_of(tab, ".total") == "Total paid 64"
+}
+
+test "two tabs at one market take turns at the same haggle" with test_tabs {
+  (first, second) = (open_market(), open_market())
+  pick(second, "WAND")
+  make_moves(first, "BAND")
+  expect asking(second) == "BOLD, 24 coins" and drafted(second) == "BAND"
+  buy(second, ["BALD"])
+  expect text_of(first, ".basket b") == "19"
+}
+
+test "the page goes on when storage is unreadable, or full" with test_tabs {
+  tab = open_market()
+  tab.store(:local, "diary", "not JSON")
+  tab.reload()
+  tab.set_storage_full(true)
+  buy(tab, ["BAND BALD"])
+  expect asking(tab) == "PONY, 27 coins"
+}
