@@ -1,4 +1,7 @@
+import router
+import site
 import widgets/shortcuts
+import widgets/toasts
 import ./day { Visit }
 import ./shopping
 import ./views/basket { Basket }
@@ -9,6 +12,8 @@ import ./views/help { Help }
 import ./views/keys
 import ./views/scene { Scene }
 import ./views/standing { Standing }
+
+const config = site.Config { base: "./" }
 
 view Page() {
   var listener = shortcuts.Listener()
@@ -22,7 +27,10 @@ view Page() {
     <header>
       <hgroup>
         <h1>"Meet Me at a Word"</h1>
-        <p>"Night market no. {shopping.day.market.number}"</p>
+        <p>
+          <span>"Night market no. {shopping.day.market.number}"</span>
+          if router.query("market") is not none { " · " <a href="./">"Go to today’s"</a> }
+        </p>
       </hgroup>
       <Basket/>
       <Help/>
@@ -32,6 +40,7 @@ view Page() {
     } else {
       <Closing purchases={shopping.day.purchases}/>
     }
+    <toasts.ToastList/>
   </div>
 }
 

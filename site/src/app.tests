@@ -1,4 +1,5 @@
-import test_tabs { css, open_tab }
+import test_tabs { css, open_tab, wait }
+import ./playing { asking, make_moves, open_market }
 
 with test_tabs
 
@@ -14,4 +15,24 @@ test "the day opens with a merchant who asks GOLD for a rug" {
 test "the market is today's, unless the address names a real one" {
   tab = open_tab(each("/", "/?market=0", "/?market=rug"))
   expect tab.is_visible("Night market no. 60")
+}
+
+test "each market keeps its own haggle, as the address changes" {
+  tab = open_market()
+  make_moves(tab, "BAND")
+  tab.click("Go to today’s")
+  expect tab.is_visible("Night market no. 60") and asking(tab).starts_with("GOLD")
+  expect not tab.is_visible("Go to today’s")
+  make_moves(tab, "walk walk")
+  tab.back()
+  expect asking(tab) == "BOLD, 24 coins" and tab.count(css(".glass.full")) == 3
+}
+
+test "midnight doesn't interrupt a haggle, but the next visit is to a new market" {
+  tab = open_tab("/")
+  wait(24h)
+  make_moves(tab, "BAND")
+  expect tab.is_visible("Night market no. 60")
+  tab.reload()
+  expect tab.is_visible("Night market no. 61")
 }

@@ -75,3 +75,14 @@ fn line_for(visit: Visit) -> Line {
     has_tip: visit.has_tip,
   }
 }
+
+// The result as a message for a friend. It leaves out the words, which would spoil the market.
+pub fn Receipt.boast(self) -> Text {
+  var text = "Meet Me at a Word, market no. {@market}\n"
+  for line in @lines {
+    help = if line.help().is_empty() { "" } else { " ({line.help()})" }
+    text.add("{line.verdict().star_text()} {line.stall.item}: {line.paid}{help}\n")
+  }
+
+  text + "I paid {@paid} coins. The best possible is {@best}."
+}

@@ -12,7 +12,7 @@ import ./words { Letter, Position }
 
 live diary = storage.slot("diary", Diary {}, on.outside_change: catch_up())
 
-pub var day: Day = day_at(linked_market() else todays_market())
+pub var day: Day = day_at(addressed_market())
 
 pub live receipt = Receipt(@day)
 pub live is_haggling = @day.visit is some(visit) and not visit.haggle.is_agreed()
@@ -26,6 +26,17 @@ pub live preview = if @choice is some(choice) {
   @day.visit?.haggle.after(:offer(choice.word))
 } else {
   none
+}
+
+task follow_address {
+  restart on router.url
+
+  if addressed_market() != @day.market.number { load(addressed_market()) }
+}
+
+pub fn go_to_another_market() {
+  // These numbers are centuries away, so none of them spoils a market that's soon to come.
+  router.push("?market={100_000 + Random.below(900_000)}")
 }
 
 pub fn pick_position(position: Position) {
@@ -90,6 +101,8 @@ fn load(market: MarketNumber) {
   @day = day_at(market)
   @draft = blank_draft(@choices)
 }
+
+fn addressed_market() -> MarketNumber { linked_market() else todays_market() }
 
 fn linked_market() -> MarketNumber? { MarketNumber.of(try router.query("market")?.to_int()) }
 

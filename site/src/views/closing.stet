@@ -5,6 +5,7 @@ import ../market { Stall }
 import ../shopping
 import ../words { spell }
 import ./ladder { Ladder }
+import ./onward { Onward }
 import ./slip { Slip }
 import ./wares { WareIcon }
 
@@ -12,6 +13,7 @@ pub view Closing(purchases: List<Visit>) {
   <main class="closing-time">
     <div class="stack">
       <Slip receipt={shopping.receipt} prices={shopping.day.market.prices()}/>
+      <Onward/>
     </div>
     <BestHaggles purchases={purchases}/>
   </main>

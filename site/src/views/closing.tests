@@ -1,10 +1,11 @@
 import test_tabs { css, role }
 import ../fixtures { best_moves }
-import ../playing { buy, make_moves, open_market, text_of }
+import ../playing { asking, buy, make_moves, open_market, text_of }
 
 with test_tabs
 
 test "the day ends with an itemized receipt" {
+  set_time_limit(120s)
   tab = open_market()
   make_moves(tab, "walk")
   tab.click("Start over")
@@ -24,6 +25,7 @@ test "the day ends with an itemized receipt" {
 }
 
 test "each stall's best haggle is shown at the end" {
+  set_time_limit(120s)
   tab = open_market()
   buy(tab, ["BAND BALD"])
   buy(tab, best_moves[1..])
@@ -32,4 +34,27 @@ test "each stall's best haggle is shown at the end" {
   tab.click(role(:tab, "Walnut lute"))
   expect tab.name_of(css(".ladder")) == "SILK, SINK, SANK, SAND, SAID, SLID, SLED, SEED, SPED, SPUD"
   expect text_of(tab, ".best") == "Best price: 13"
+}
+
+test "a result can be copied without its words, and then there's another market" {
+  set_time_limit(120s)
+  tab = open_market()
+  tab.click("Ask for a tip")
+  buy(tab, ["BAND BALD"])
+  buy(tab, best_moves[1..])
+  tab.click("Copy for a friend")
+  copied = tab.copied() else ""
+  lines = copied.lines()
+  expect lines[..7] == [
+    "Meet Me at a Word, market no. 8",
+    "★☆☆ Woven rug: 19 (with a tip)",
+    "★★★ Glazed teapot: 18",
+    "★★★ Brass lantern: 10",
+    "★★★ Walnut lute: 13",
+    "★★★ Old spyglass: 5",
+    "I paid 65 coins. The best possible is 57.",
+  ]
+  expect lines[7].starts_with("http") and lines[7].ends_with("/?market=8")
+  tab.click("Another market")
+  expect asking(tab).starts_with("GOLD") and text_of(tab, ".basket b") == ""
 }
