@@ -1,7 +1,7 @@
 // Finds the lowest price that a haggle can end at, by trying every way to play it.
 import ./haggle { Haggle, Move, stride, walking_cost }
 import ./ladders { Ladders }
-import ./merchant { concession }
+import ./merchant { dearest }
 import ./neighbors { neighbors_of }
 import ./prices { Prices }
 import ./words { Word }
@@ -23,11 +23,9 @@ pub fn best_ending(start: Haggle) -> Haggle {
 // All that decides how a haggle can go on. It's much cheaper to copy than a Haggle is.
 data Standing { ask: Word, offer: Word, patience: Size }
 
-type Search { prices: Prices, ladders: Map<Word, Ladders> = Map() }
-
 fn cheapest_moves(start: Haggle) -> List<Move> {
   first = Standing { ask: start.ask, offer: start.offer, patience: start.patience }
-  var search = Search { prices: start.prices }
+  var ladders = Map<Word, Ladders>()
   var seen = Set.of([first])
   var waiting = Deque<(Standing, List<Move>)>()
   var deals = List<(Int, List<Move>)>()
@@ -38,7 +36,8 @@ fn cheapest_moves(start: Haggle) -> List<Move> {
       continue
     }
 
-    for (move, next) in search.rounds_from(standing) {
+    if not ladders.has(standing.ask) { ladders[standing.ask] = Ladders.to(standing.ask) }
+    for (move, next) in rounds_from(standing, start.prices, ladders[standing.ask]) {
       if seen.add(next) { waiting.push_back((next, moves + [move])) }
     }
   }
@@ -49,34 +48,42 @@ fn cheapest_moves(start: Haggle) -> List<Move> {
 }
 
 // Each move that the merchant would put up with, and where things stand after the answer to it.
-fn Search.rounds_from(edit self, standing: Standing) -> List<(Move, Standing)> {
-  Standing { ask, offer, patience } = standing
-  var rounds = List<(Move, Standing)>()
-  if walking_cost <= patience {
-    rounds.push((:walk_away, @answered(Standing { ask, offer, patience: patience - walking_cost })))
+fn rounds_from(standing: Standing, prices: Prices, to_ask: Ladders) -> List<(Move, Standing)> {
+  gap = steps(to_ask, standing.offer)
+  var options: List<(Move, Word, Size)> = [(:walk_away, standing.offer, walking_cost)]
+  for word in neighbors_of(standing.offer) {
+    options.push((:offer(word), word, stride(gap, steps(to_ask, word)).cost))
   }
 
-  gap = @steps_between(offer, ask)
-  for word in neighbors_of(offer) {
-    cost = stride(gap, @steps_between(word, ask)).cost
-    if cost > patience { continue }
-    rounds.push((:offer(word), @answered(Standing { ask, offer: word, patience: patience - cost })))
+  var rounds = List<(Move, Standing)>()
+  for (move, offer, cost) in options {
+    if cost > standing.patience { continue }
+    ask = predict_answer(prices, to_ask, offer)
+    rounds.push((move, Standing { ask, offer, patience: standing.patience - cost }))
   }
 
   rounds
 }
 
-fn Search.answered(edit self, standing: Standing) -> Standing {
-  if standing.ask == standing.offer { return standing }
-  @measure(standing.offer)
-  Standing { ..standing, ask: concession(@prices, @ladders[standing.offer], standing.ask) }
+// Gives the same word as `merchant.concession`, by following every shortest ladder from the offer
+// until it's one step from the ask. A search meets about ten offers for each ask, so this saves
+// most of the time that measuring from every offer would take.
+fn predict_answer(prices: Prices, to_ask: Ladders, offer: Word) -> Word {
+  var rungs: List<Word> = [offer]
+  for left in reverse 1..steps(to_ask, offer) {
+    var nearer = List<Word>()
+    for rung in rungs {
+      for word in neighbors_of(rung) {
+        if to_ask.steps_from(word) == left and not nearer.has(word) { nearer.push(word) }
+      }
+    }
+
+    rungs = nearer
+  }
+
+  dearest(prices, rungs)
 }
 
-fn Search.steps_between(edit self, word: Word, goal: Word) -> Size {
-  @measure(goal)
-  @ladders[goal].steps_from(word) else panic("a haggle always has a ladder")
-}
-
-fn Search.measure(edit self, goal: Word) {
-  if not @ladders.has(goal) { @ladders[goal] = Ladders.to(goal) }
+fn steps(to_ask: Ladders, word: Word) -> Size {
+  to_ask.steps_from(word) else panic("a haggle always has a ladder")
 }

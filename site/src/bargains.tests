@@ -1,4 +1,5 @@
 import ./fixtures { offer, opening }
+import ./merchant { concession }
 
 // Tries every move by the real rules, and remembers nothing.
 fn lowest_price_slowly(haggle: Haggle) -> Int {
@@ -27,4 +28,9 @@ test "the search finds the price that trying everything does" {
   (ask, first_offer) = each(("GOLD", "SAND"), ("RUBY", "DUST"), ("MOON", "WORM"), ("STAR", "TWIG"))
   start = opening(ask, first_offer, each(0..=2))
   expect best_ending(start).price_agreed() == lowest_price_slowly(start)
+}
+
+test "the search predicts the merchant's answer" (prices: Prices, ask: Word, word: Word) {
+  answer = if ask == word { ask } else { concession(prices, Ladders.to(word), ask) }
+  expect predict_answer(prices, Ladders.to(ask), word) == answer
 }

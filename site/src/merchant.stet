@@ -28,6 +28,9 @@ pub fn concession(prices: Prices, to_offer: Ladders, ask: Word) -> Word {
   claim is_concession(prices, to_offer, ask, result)
 
   nearer = to_offer.steps_from(ask).map(gap => gap - 1)
-  choices = neighbors_of(ask).filter(word => to_offer.steps_from(word) == nearer)
+  dearest(prices, neighbors_of(ask).filter(word => to_offer.steps_from(word) == nearer))
+}
+
+pub fn dearest(prices: Prices, choices: [Word]) -> Word {
   choices.max_by(word => (prices.of_word(word), -word)) else panic("a ladder has a first step")
 }
