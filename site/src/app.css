@@ -2,7 +2,7 @@
 
 header { display: flex; flex-wrap: wrap; align-items: center; gap: 0.5rem 1.5rem; margin-bottom: 0.75rem }
 hgroup { flex: 1 }
-h1 { margin: 0; font-size: clamp(1.15rem, 4vw, 1.75rem); white-space: nowrap; color: var(--merchant) }
+h1 { margin: 0; font-size: min(4.6vw, 1.75rem); white-space: nowrap; color: var(--merchant) }
 hgroup p { margin: 0; font-size: 0.85rem; color: var(--moonlight) }
 
 main { display: grid; grid-template-columns: minmax(0, 9fr) minmax(0, 5fr); gap: 1.25rem }
@@ -22,4 +22,6 @@ main { display: grid; grid-template-columns: minmax(0, 9fr) minmax(0, 5fr); gap:
 
 @media (max-width: 40rem) {
   .page { padding: 0.5rem }
+  header { column-gap: 0.5rem }
+  hgroup a { white-space: nowrap }
 }

@@ -1,5 +1,6 @@
 import test_tabs { css, open_tab, wait }
-import ./playing { asking, make_moves, open_market }
+import ./fixtures { best_moves }
+import ./playing { asking, buy, make_moves, open_market }
 
 with test_tabs
 
@@ -35,4 +36,28 @@ test "midnight doesn't interrupt a haggle, but the next visit is to a new market
   expect tab.is_visible("Night market no. 60")
   tab.reload()
   expect tab.is_visible("Night market no. 61")
+}
+
+test "every screen fits a small phone, and so does the longest ladder" {
+  set_time_limit(120s)
+  tab = open_market()
+  tab.resize(320, 640)
+  for moves in best_moves[..4] {
+    expect not tab.overflows_horizontally(css(".booth"))
+    make_moves(tab, moves)
+    expect not tab.overflows_horizontally(css(".booth"))
+    tab.click(css(".deal .primary"))
+  }
+
+  make_moves(tab, "HALT SALT SILT HILT HALT HAFT")
+  planks = tab.bounding_boxes(css(".plank rect"))
+  expect planks.size == 12
+  for index in 1..planks.size { expect not planks[index].overlaps(planks[index - 1]) }
+  tab.click(css(".deal .primary"))
+  expect tab.is_visible("Receipt") and not tab.overflows_horizontally(css("html"))
+}
+
+test "random clicks, keys and reloads don't break the page" {
+  set_time_limit(120s)
+  open_tab("/?market={each(1, 8, 100)}").run_random_steps(150)
 }

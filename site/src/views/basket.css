@@ -17,5 +17,7 @@ b {
 }
 
 @media (max-width: 40rem) {
-  .basket { --icon-size: 1.3rem; order: 1; width: 100% }
+  .basket { --icon-size: 1.6rem; order: 1; gap: 1.25rem; width: 100% }
+  li { padding: 0.25rem }
+  b { right: -0.8rem }
 }

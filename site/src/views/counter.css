@@ -1,4 +1,4 @@
-.counter { display: grid; gap: 0.75rem; align-content: space-between; padding: 1.1rem 1.25rem }
+.counter { display: grid; grid-template-columns: minmax(0, 1fr); gap: 0.75rem; align-content: space-between; padding: 1.1rem 1.25rem }
 
 .draft { display: flex; flex-wrap: wrap; align-items: center; gap: 0 1.5rem }
 
@@ -22,4 +22,11 @@ h2 { width: min-content; margin: 0 0.5rem 0 0; font: italic 1rem / 1.2 var(--fon
   .counter { gap: 0.5rem; padding: 0.8rem 0.6rem }
   .offer { margin: auto; font-size: min(1.7rem, 7vw) }
   .advice { min-height: 2.8em; font-size: 0.85rem; text-align: center }
+}
+
+@media (max-width: 23rem) {
+  .moves :global(svg) { display: none }
+
+  /* There's always room for the longest advice, so that the keys don't move between two taps. */
+  .advice { min-height: 4.2em }
 }

@@ -3,6 +3,9 @@
 .rule { stroke: #ffffff14 }
 .tick, .tea { font-size: 13px; fill: var(--moonlight) }
 
+.tea { stroke: var(--panel); stroke-width: 5; paint-order: stroke }
+.both .tea { stroke: none }
+
 .best path { stroke: #a5e887; stroke-width: 2; stroke-dasharray: 2 6; stroke-linecap: round }
 .best text { font-size: 15px; font-weight: 700; fill: #a5e887 }
 

@@ -5,7 +5,7 @@ import ../rungs { Rung, rungs_of }
 import ../words { Word, spell }
 
 const width = 440
-const height = 540
+const height = 580
 const margin = 56
 const half_rung = 60
 const coin_x = 42

@@ -15,8 +15,8 @@ test "the opening words hang at their prices, with a blank for each word between
 
   // Each coin is 10 along the scale, and a rung's middle is 42 to the left of its price.
   expect tab.attribute(css(".tick", text: "25"), "x") == "312"
-  expect place_of(tab, "merchant") == "translate(250 70)"
-  expect place_of(tab, "shopper") == "translate(180 470)"
+  expect place_of(tab, "merchant") == "translate(250 90)"
+  expect place_of(tab, "shopper") == "translate(180 490)"
   expect text_of(tab, ".best") == "Best price: 11"
   expect tab.attribute(css(".best"), "transform") == "translate(172)"
 }

@@ -15,6 +15,7 @@ h2 { margin: 0 auto 0 0; font: italic 1.2em var(--font-heading) }
   border-radius: 0.45rem;
   color: var(--moonlight);
   background: #1c1738;
+  touch-action: manipulation;
   transition: background 0.15s;
 }
 
@@ -32,5 +33,5 @@ sub { margin-left: 2px; font: 700 0.78rem / 0 var(--font-sans); vertical-align: 
   .legend { gap: 0 0.7em; font-size: 0.68rem }
   .keys { grid-template-columns: repeat(7, minmax(0, 1fr)); gap: 4px }
   .key { height: 2.75rem }
-  .makes { font-size: 0.62rem }
+  .makes { font-size: min(0.62rem, 2.6vw) }
 }

@@ -19,7 +19,8 @@
     radial-gradient(closest-side, #000 97%, transparent) 0 0 / var(--stripe) 100%;
 }
 
-svg { display: block; width: 100% }
+/* The lights hang from above the picture, on a screen where the speech is taller than it. */
+svg { display: block; width: 100%; overflow: visible }
 
 .speech {
   position: relative;
@@ -64,7 +65,7 @@ h2 { margin: 0; font: 700 0.72rem var(--font-sans); letter-spacing: 0.06em; text
 
 @media (max-width: 40rem) {
   .scene { --stripe: 1.5rem }
-  .speech { margin-inline: 0 0.4rem; padding: 0.5rem; font-size: 1.1rem }
+  .speech { margin-inline: 0 0.4rem; padding: 0.5rem; font-size: min(1.2rem, 5vw) }
   .speech p { min-height: 3.9em; margin-block: 0.2rem; font-size: 0.78rem }
   h2 { font-size: 0.6rem; letter-spacing: 0 }
   .patience { padding: 0.15rem 0.75rem; text-align: left }

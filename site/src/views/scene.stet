@@ -38,7 +38,7 @@ view Picture(visit: Visit) {
 view Lights() {
   for (x, y) in [(166, 76), (206, 106), (246, 66)] key x {
     <g transform="translate({x} {y})">
-      <path d="M0 {-y} V0" stroke="#c98a1b"/>
+      <path d="M0 -300 V0" stroke="#c98a1b"/>
       <circle r="24" fill="#ffd977" opacity="0.1"/>
       <path d="M0 -14 L10 -2 L0 15 L-10 -2Z" fill="#ffe19a" stroke="#c98a1b" stroke-width="2"/>
     </g>
