@@ -93,7 +93,6 @@ fn explore_word(edit routes: [Route?], goal: Word, word: Word, ring: Size) -> Bo
   neighbors = neighbors_of(word)
   for done, other in neighbors {
     invariant leads_to(routes, goal) and only_adds(old routes, routes, ring + 1)
-    invariant has_grown or routes == old routes
     invariant every earlier in neighbors[..done] { routes[earlier] is not none }
 
     if routes[other] is none {

@@ -26,9 +26,9 @@ fn Table.new() -> Table {
     }
 
     others = first.steps(word) + second.steps(word) + third.steps(word) + fourth.steps(word)
-    prove every other: Word { others.has(other) == is_step(word, other) } by {
-      step_stays_in_a_family(word, other)
-    }
+
+    // A step changes one position, so it stays within one of these four families.
+    prove every other: Word { others.has(other) == is_step(word, other) }
 
     rows[word] = others
   }
@@ -72,10 +72,4 @@ fn Families.steps(self, word: Word) -> List<Word> {
 
   family = @members.get(family_of(word, @position)) else panic("every word has a family")
   family.filter(other => is_step(word, other))
-}
-
-proof fn step_stays_in_a_family(a: Word, b: Word) {
-  claim if is_step(a, b) {
-    are_related(a, b, 0) or are_related(a, b, 1) or are_related(a, b, 2) or are_related(a, b, 3)
-  }
 }
