@@ -68,3 +68,15 @@ test "a double click walks away only once" {
   tab.double_click("Walk away")
   expect tab.count(css(".glass.full")) == 2
 }
+
+test "a draft that isn't closer costs the tea that it says it will" {
+  (word, warning, left) = each(
+    ("WAND", "WAND is no closer, and costs a glass of tea.", 2),
+    ("SAID", "SAID is a step back, and costs two glasses of tea.", 1),
+  )
+  tab = open_market()
+  pick(tab, word)
+  expect text_of(tab, ".advice").starts_with(warning)
+  tab.click("Offer {word}")
+  expect tab.count(css(".glass.full")) == left
+}
