@@ -37,17 +37,23 @@ spec fn is_explored(routes: [Route?], word: Word) -> Bool {
 // Searches outward from the goal, one ring of words at a time.
 pub fn Ladders.to(goal: Word) -> Ladders {
   claim result.goal == goal
+  claim never panics
+  claim terminates
 
   var routes = List<Route?>.filled(word_count, none)
   routes[goal] = Route { length: 0, next: goal }
   var ring: Size = 0
   loop {
     invariant is_searched_up_to(routes, goal, ring)
+    invariant ring + count_unreached(routes) <= word_count
+    decreases count_unreached(routes)
 
     if not explore_ring(edit routes, goal, ring) { return Ladders { goal, routes } }
     ring += 1
   }
 }
+
+spec fn count_unreached(routes: [Route?]) -> Int { routes.count(route => route is none) }
 
 spec fn is_searched_up_to(routes: [Route?], goal: Word, ring: Int) -> Bool {
   routes.size == word_count and leads_to(routes, goal) and every word: Word {
@@ -62,11 +68,13 @@ fn explore_ring(edit routes: [Route?], goal: Word, ring: Size) -> Bool {
   proved require is_searched_up_to(routes, goal, ring)
   claim is_searched_up_to(routes, goal, ring + 1)
   claim result or every word: Word { is_explored(routes, word) }
+  claim count_unreached(routes) + Int(result) <= count_unreached(old routes)
 
   var has_grown = false
   for word in 0..word_count {
     invariant leads_to(routes, goal) and only_adds(old routes, routes, ring + 1)
     invariant has_grown or routes == old routes
+    invariant count_unreached(routes) + Int(has_grown) <= count_unreached(old routes)
     invariant every earlier in 0..word {
       if routes[earlier]?.length == ring { is_explored(routes, earlier) }
     }
@@ -85,6 +93,7 @@ fn explore_word(edit routes: [Route?], goal: Word, word: Word, ring: Size) -> Bo
     and routes[word]?.length == ring
   claim leads_to(routes, goal) and only_adds(old routes, routes, ring + 1)
   claim result or routes == old routes
+  claim count_unreached(routes) + Int(result) <= count_unreached(old routes)
   claim every other: Word {
     if is_step(word, other) { routes[other] is not none }
   }
@@ -94,6 +103,7 @@ fn explore_word(edit routes: [Route?], goal: Word, word: Word, ring: Size) -> Bo
   for done, other in neighbors {
     invariant leads_to(routes, goal) and only_adds(old routes, routes, ring + 1)
     invariant every earlier in neighbors[..done] { routes[earlier] is not none }
+    invariant count_unreached(routes) + Int(has_grown) <= count_unreached(old routes)
 
     if routes[other] is none {
       routes[other] = Route { length: ring + 1, next: word }
