@@ -1,5 +1,5 @@
 // Finds the lowest price that a haggle can end at, by trying every way to play it.
-import ./haggle { Haggle, Move, stride, walking_cost }
+import ./haggle { Haggle, Move, Standing, stride, walking_cost }
 import ./ladders { Ladders }
 import ./merchant { dearest }
 import ./neighbors { neighbors_of }
@@ -20,11 +20,8 @@ pub fn best_ending(start: Haggle) -> Haggle {
   haggle
 }
 
-// All that decides how a haggle can go on. It's much cheaper to copy than a Haggle is.
-data Standing { ask: Word, offer: Word, patience: Size }
-
 fn cheapest_moves(start: Haggle) -> List<Move> {
-  first = Standing { ask: start.ask, offer: start.offer, patience: start.patience }
+  first = start.standing()
   var ladders = Map<Word, Ladders>()
   var seen = Set.of([first])
   var waiting = Deque<(Standing, List<Move>)>()

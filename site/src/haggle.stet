@@ -1,7 +1,9 @@
 // One haggle, from the opening offers to the word at which they meet.
+import ./distances { is_nearer, ladders_measure_distance }
 import ./ladders { Ladders, is_ladder, ladder_from, no_ladder_is_shorter }
 import ./merchant { concession, is_concession }
 import ./prices { Prices }
+import ./rules { is_allowed, keeps_the_rules, offer_after, standing_after, tea_for }
 import ./words { Word, is_step }
 
 // What an offer does to the ladder, and how much of the merchant's patience that takes. Without
@@ -19,6 +21,9 @@ pub type Refusal = already_agreed | not_one_letter | out_of_patience
 
 // The shopper's move, and the merchant's answer. There's none if the shopper named the asking word.
 pub data Round { move: Move, cost: Size, answer: Word? }
+
+// All that decides how a haggle can go on. It's much cheaper to copy than a Haggle is.
+pub data Standing { ask: Word, offer: Word, patience: Size }
 
 pub type Haggle {
   pub readonly prices: Prices,
@@ -43,6 +48,10 @@ pub fn Haggle.open(prices: Prices, ask: Word, offer: Word, patience: Size) -> Ha
   Haggle { prices, ask, offer, gap, patience, to_offer }
 }
 
+pub fn Haggle.standing(self) -> Standing {
+  Standing { ask: @ask, offer: @offer, patience: @patience }
+}
+
 pub fn Haggle.is_agreed(self) -> Bool { @ask == @offer }
 
 pub fn Haggle.price_agreed(self) -> Int? {
@@ -63,6 +72,18 @@ pub fn Haggle.play(edit self, move: Move) fails Refusal {
   claim if fails { identical(self, old self) }
   claim @prices == old @prices
 
+  // Every move that the rules allow is heard, and no other.
+  claim succeeds == is_allowed(old @standing(), move)
+
+  // It adds one round, which says just what was offered, charged and answered.
+  claim if succeeds {
+    @rounds.last() is some(round)
+      and @rounds == old @rounds + [round]
+      and round.move == move
+      and keeps_the_rules(@prices, old @standing(), round)
+      and @standing() == standing_after(old @standing(), round)
+  }
+
   // A deal is final.
   claim if old @is_agreed() { fails }
 
@@ -71,7 +92,7 @@ pub fn Haggle.play(edit self, move: Move) fails Refusal {
     if @offer == old @ask {
       @ask == old @ask
     } else {
-      is_concession(@prices, @to_offer, old @ask, @ask)
+      is_concession(@prices, old @ask, @offer, @ask)
     }
   }
 
@@ -79,6 +100,13 @@ pub fn Haggle.play(edit self, move: Move) fails Refusal {
   claim if move is :walk_away { succeeds == (old @gap > 0 and old @patience > 0) }
   claim if succeeds and move is :walk_away {
     @offer == old @offer and @gap == old @gap - 1 and @patience == old @patience - 1
+  }
+
+  // A step closer is never refused, and never charged for.
+  claim if move is :offer(word)
+      and is_step(old @offer, word)
+      and is_nearer(old @ask, word, old @offer) {
+    succeeds and @patience == old @patience
   }
 
   // The shopper is never stuck, even when the merchant has no patience left.
@@ -90,12 +118,16 @@ pub fn Haggle.play(edit self, move: Move) fails Refusal {
   }
 
   if @is_agreed() { fail Refusal.already_agreed }
-  cost = match move {
-    :offer(word) => @change_offer(word)
-    :walk_away => @walk_away()
-  }
+  if move is :offer(word) and not is_step(@offer, word) { fail Refusal.not_one_letter }
+  (to_offer, gap, cost) = @weigh(move)
+  proof ladders_measure_distance(to_offer)
+  proof if move is :offer(_) { gap_after_an_offer(self, to_offer) }
+  if cost > @patience { fail Refusal.out_of_patience }
 
-  answer = @concede()
+  answer = if gap > 0 { some(concession(@prices, to_offer, @ask)) } else { none }
+  (@offer, @gap, @to_offer) = (to_offer.goal, gap, to_offer)
+  if answer is some(word) { (@ask, @gap) = (word, gap - 1) }
+  @patience -= cost
   @rounds.push(Round { move, cost, answer })
 }
 
@@ -106,33 +138,18 @@ pub fn Haggle.after(self, move: Move) -> Haggle? {
   next
 }
 
-// Returns the patience that it took.
-fn Haggle.change_offer(edit self, word: Word) -> Size {
-  proved require @gap > 0
+// The ladders to the shopper's word after this move, the gap that it leaves, and the tea it costs.
+fn Haggle.weigh(self, move: Move) -> (Ladders, Size, Size) {
+  proved require @gap > 0 and if move is :offer(word) { is_step(@offer, word) }
+  claim result.0.goal == offer_after(@standing(), move) and result.0.steps_from(@ask) == result.1
+  claim result.2 == tea_for(@standing(), move)
 
-  if not is_step(@offer, word) { fail Refusal.not_one_letter }
+  :offer(word) = move else return (@to_offer, @gap, walking_cost)
   to_word = Ladders.to(word)
-  proof gap_after_an_offer(self, to_word)
+  proof ladders_measure_distance(@to_offer)
+  proof ladders_measure_distance(to_word)
   gap = to_word.steps_from(@ask) else panic("one more step extends the ladder")
-  cost = stride(@gap, gap).cost
-  if cost > @patience { fail Refusal.out_of_patience }
-
-  @patience -= cost
-  (@offer, @gap, @to_offer) = (word, gap, to_word)
-  cost
-}
-
-fn Haggle.walk_away(edit self) -> Size {
-  if walking_cost > @patience { fail Refusal.out_of_patience }
-  @patience -= walking_cost
-  walking_cost
-}
-
-fn Haggle.concede(edit self) -> Word? {
-  if @is_agreed() { return none }
-  @ask = concession(@prices, @to_offer, @ask)
-  @gap -= 1
-  @ask
+  (to_word, gap, stride(@gap, gap).cost)
 }
 
 // In every haggle, opening or not, there's a ladder of `gap` steps between the two words, and none
