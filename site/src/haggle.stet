@@ -1,9 +1,9 @@
 // One haggle, from the opening offers to the word at which they meet.
-import ./distances { is_nearer, ladders_measure_distance }
+import ./distances { distance, is_nearer, ladders_measure_distance }
 import ./ladders { Ladders, is_ladder, ladder_from, no_ladder_is_shorter }
 import ./merchant { concession, is_concession }
 import ./prices { Prices }
-import ./rules { is_allowed, keeps_the_rules, offer_after, standing_after, tea_for }
+import ./rules { is_allowed, keeps_the_rules, offer_after, replay, standing_after, tea_for }
 import ./words { Word, is_step }
 
 // What an offer does to the ladder, and how much of the merchant's patience that takes. Without
@@ -32,20 +32,30 @@ pub type Haggle {
   // The number of steps in a shortest ladder from the ask to the offer.
   pub readonly gap: Size,
   pub readonly patience: Size,
+  // How things stood before the first round.
+  pub readonly start: Standing,
   pub readonly rounds: List<Round> = [],
   to_offer: Ladders,
 }
   claim @to_offer.goal == @offer and @to_offer.steps_from(@ask) == @gap
+  // The rounds are a whole and true record: each kept the rules, and they lead from the start to
+  // here.
+  claim replay(@prices, @start, @rounds)
+    == Standing { ask: @ask, offer: @offer, patience: @patience }
 
 // Returns none if there's no ladder between the two words. This is the only way to begin a haggle.
 pub fn Haggle.open(prices: Prices, ask: Word, offer: Word, patience: Size) -> Haggle? {
+  claim (result is none) == (distance(ask, offer) is none)
   claim if result is some(haggle) {
-    haggle.ask == ask and haggle.offer == offer and haggle.prices == prices
+    haggle.standing() == Standing { ask, offer, patience }
+      and haggle.prices == prices
+      and haggle.gap == distance(ask, offer)
+      and haggle.rounds.is_empty()
   }
 
   to_offer = Ladders.to(offer)
   gap = try to_offer.steps_from(ask)
-  Haggle { prices, ask, offer, gap, patience, to_offer }
+  Haggle { prices, ask, offer, gap, patience, start: Standing { ask, offer, patience }, to_offer }
 }
 
 pub fn Haggle.standing(self) -> Standing {
@@ -70,7 +80,7 @@ pub fn stride(gap_before: Size, gap_after: Size) -> Stride {
 // Makes the shopper's move, and the merchant's answer to it.
 pub fn Haggle.play(edit self, move: Move) fails Refusal {
   claim if fails { identical(self, old self) }
-  claim @prices == old @prices
+  claim @prices == old @prices and @start == old @start
 
   // Every move that the rules allow is heard, and no other.
   claim succeeds == is_allowed(old @standing(), move)
@@ -133,6 +143,8 @@ pub fn Haggle.play(edit self, move: Move) fails Refusal {
 
 // How things would stand after the move, or none if it would be refused.
 pub fn Haggle.after(self, move: Move) -> Haggle? {
+  claim (result is not none) == is_allowed(@standing(), move)
+
   var next = self
   next.play(move) catch _ { return none }
   next

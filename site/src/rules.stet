@@ -47,3 +47,25 @@ pub spec fn standing_after(before: Standing, round: Round) -> Standing {
     patience: before.patience - round.cost,
   }
 }
+
+// Where these rounds lead, or none if one of them breaks the rules.
+pub spec fn replay(prices: Prices, start: Standing, rounds: [Round]) -> Standing? {
+  round = rounds.last() else return start
+  before = try replay(prices, start, rounds[..rounds.size - 1])
+  if keeps_the_rules(prices, before, round) { standing_after(before, round) } else { none }
+}
+
+pub spec fn have_the_same_moves(rounds: [Round], others: [Round]) -> Bool {
+  rounds.size == others.size and every i, round in rounds { round.move == others[i].move }
+}
+
+// The shopper's moves decide all the rest, which is why a saved day needs nothing else.
+pub proof fn moves_decide_the_rounds(prices: Prices, start: Standing, rounds: [Round], others: [Round]) {
+  require replay(prices, start, rounds) is not none and replay(prices, start, others) is not none
+  require have_the_same_moves(rounds, others)
+  claim rounds == others
+
+  if rounds.size > 0 {
+    moves_decide_the_rounds(prices, start, rounds[..rounds.size - 1], others[..others.size - 1])
+  }
+}
