@@ -1,10 +1,11 @@
 // Finds the lowest price that a haggle can end at, by trying every way to play it.
+import ./distances { is_between, ladders_measure_distance, next_rungs }
 import ./haggle { Haggle, Move, Standing, stride, walking_cost }
 import ./ladders { Ladders }
-import ./merchant { dearest }
+import ./merchant { dearest, is_concession }
 import ./neighbors { neighbors_of }
 import ./prices { Prices }
-import ./words { Word }
+import ./words { Word, is_step }
 
 // The haggle, played out to its lowest price in the fewest moves.
 pub fn best_ending(start: Haggle) -> Haggle {
@@ -66,19 +67,54 @@ fn rounds_from(standing: Standing, prices: Prices, to_ask: Ladders) -> List<(Mov
 // until it's one step from the ask. A search meets about ten offers for each ask, so this saves
 // most of the time that measuring from every offer would take.
 fn predict_answer(prices: Prices, to_ask: Ladders, offer: Word) -> Word {
+  spec ask = to_ask.goal
+  claim if offer == ask { result == ask } else { is_concession(prices, ask, offer, result) }
+
+  if offer == to_ask.goal { return offer }
+  proof ladders_measure_distance(to_ask)
+  proof ladders_measure_distance(Ladders.to(offer))
   var rungs: List<Word> = [offer]
   for left in reverse 1..steps(to_ask, offer) {
-    var nearer = List<Word>()
-    for rung in rungs {
-      for word in neighbors_of(rung) {
-        if to_ask.steps_from(word) == left and not nearer.has(word) { nearer.push(word) }
-      }
-    }
+    invariant every word: Word { rungs.has(word) == is_between(ask, offer, word, left) }
 
-    rungs = nearer
+    rungs = steps_nearer(to_ask, rungs, left)
+    prove every word: Word { rungs.has(word) == is_between(ask, offer, word, left) } by {
+      if to_ask.steps_from(word) == left { next_rungs(ask, offer, word, left) }
+    }
   }
 
   dearest(prices, rungs)
+}
+
+// The words that are one step from one of these rungs, and `left` steps from the ask.
+fn steps_nearer(to_ask: Ladders, rungs: [Word], left: Size) -> List<Word> {
+  claim every word: Word {
+    result.has(word)
+      == (to_ask.steps_from(word) == left and any rung in rungs { is_step(rung, word) })
+  }
+
+  var nearer = List<Word>()
+  for done, rung in rungs {
+    invariant every word: Word {
+      nearer.has(word)
+        == (to_ask.steps_from(word) == left
+          and any earlier in rungs[..done] { is_step(earlier, word) })
+    }
+
+    spec before = nearer
+    neighbors = neighbors_of(rung)
+    for tried, word in neighbors {
+      invariant every other: Word {
+        nearer.has(other)
+          == (before.has(other)
+            or (to_ask.steps_from(other) == left and neighbors[..tried].has(other)))
+      }
+
+      if to_ask.steps_from(word) == left and not nearer.has(word) { nearer.push(word) }
+    }
+  }
+
+  nearer
 }
 
 fn steps(to_ask: Ladders, word: Word) -> Size {

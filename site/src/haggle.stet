@@ -62,6 +62,12 @@ pub fn Haggle.standing(self) -> Standing {
   Standing { ask: @ask, offer: @offer, patience: @patience }
 }
 
+// Whether this haggle began where that one did, at the same prices. By the claim on its rounds, it
+// has then got here by the rules.
+pub spec fn Haggle.comes_from(self, opening: Haggle) -> Bool {
+  @start == opening.start and @prices == opening.prices
+}
+
 pub fn Haggle.is_agreed(self) -> Bool { @ask == @offer }
 
 pub fn Haggle.price_agreed(self) -> Int? {

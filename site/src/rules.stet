@@ -60,7 +60,12 @@ pub spec fn have_the_same_moves(rounds: [Round], others: [Round]) -> Bool {
 }
 
 // The shopper's moves decide all the rest, which is why a saved day needs nothing else.
-pub proof fn moves_decide_the_rounds(prices: Prices, start: Standing, rounds: [Round], others: [Round]) {
+pub proof fn moves_decide_the_rounds(
+  prices: Prices,
+  start: Standing,
+  rounds: [Round],
+  others: [Round],
+) {
   require replay(prices, start, rounds) is not none and replay(prices, start, others) is not none
   require have_the_same_moves(rounds, others)
   claim rounds == others
