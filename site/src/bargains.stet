@@ -1,122 +1,133 @@
 // Finds the lowest price that a haggle can end at, by trying every way to play it.
-import ./distances { is_between, ladders_measure_distance, next_rungs }
-import ./haggle { Haggle, Move, Standing, stride, walking_cost }
+import ./forecasts { rounds_from }
+import ./haggle { Haggle, Move, Round, Standing }
 import ./ladders { Ladders }
-import ./merchant { dearest, is_concession }
-import ./neighbors { neighbors_of }
 import ./prices { Prices }
-import ./words { Word, is_step }
+import ./rules { keeps_the_rules, replay, standing_after }
+import ./words { Word }
 
 // The haggle, played out to its lowest price in the fewest moves.
 pub fn best_ending(start: Haggle) -> Haggle {
-  claim result.is_agreed() and result.prices == start.prices
+  claim result.is_agreed() and result.comes_from(start)
+  claim nobody_pays_less(start.prices, start.standing(), start.prices.of_word(result.ask))
 
-  // The search only proposes moves. Playing them by the real rules shows that the price can be had.
+  play_out(start, cheapest_plan(start.prices, start.standing()))
+}
+
+// However the haggle goes on from here, it can't end in a deal below this price.
+pub spec fn nobody_pays_less(prices: Prices, first: Standing, price: Int) -> Bool {
+  every rounds: List<Round> {
+    if replay(prices, first, rounds) is some(last) and last.ask == last.offer {
+      prices.of_word(last.ask) >= price
+    }
+  }
+}
+
+data Plan { price: Int, moves: List<Move> }
+
+// The search only proposes moves. Playing them by the real rules shows that the price can be had.
+fn play_out(start: Haggle, plan: Plan) -> Haggle {
+  claim result.price_agreed() == plan.price and result.comes_from(start)
+
   var haggle = start
-  for move in cheapest_moves(start) {
+  for move in plan.moves {
     haggle.play(move) catch _ { panic("the search proposed a move that isn't allowed") }
   }
 
-  if not haggle.is_agreed() { panic("the search stopped short of a deal") }
+  if haggle.price_agreed() != plan.price { panic("the search's moves don't reach its price") }
   haggle
 }
 
-fn cheapest_moves(start: Haggle) -> List<Move> {
-  first = start.standing()
+fn cheapest_plan(prices: Prices, first: Standing) -> Plan {
+  claim nobody_pays_less(prices, first, result.price)
+
   var ladders = Map<Word, Ladders>()
   var seen = Set.of([first])
   var waiting = Deque<(Standing, List<Move>)>()
-  var deals = List<(Int, List<Move>)>()
+  var plans = List<Plan>()
   waiting.push_back((first, []))
   while waiting.pop_front() is some((standing, moves)) {
+    invariant seen.has(first) and every word, to_word in ladders { to_word.goal == word }
+    invariant every other in seen {
+      is_waiting(waiting.items(), other) or is_explored(prices, seen, plans, other)
+    }
+
     if standing.ask == standing.offer {
-      deals.push((start.prices.of_word(standing.ask), moves))
+      plans.push(Plan { price: prices.of_word(standing.ask), moves })
       continue
     }
 
     if not ladders.has(standing.ask) { ladders[standing.ask] = Ladders.to(standing.ask) }
-    for (move, next) in rounds_from(standing, start.prices, ladders[standing.ask]) {
-      if seen.add(next) { waiting.push_back((next, moves + [move])) }
-    }
+    queue_unseen(
+      edit waiting,
+      edit seen,
+      moves,
+      rounds_from(standing, prices, ladders[standing.ask]),
+    )
+    prove is_explored(prices, seen, plans, standing)
   }
 
-  // The deals were found in order of length, so the first of the cheapest is the shortest.
-  (_, moves) = deals.min_by(deal => deal.0) else panic("every haggle can end")
-  moves
+  prove every rounds: List<Round> {
+    if replay(prices, first, rounds) is some(last) { seen.has(last) }
+  } by {
+    nothing_is_missed(prices, seen, plans, first, rounds)
+  }
+
+  // The plans were found in order of length, so the first of the cheapest is the shortest.
+  plans.min_by(plan => plan.price) else panic("every haggle can end")
 }
 
-// Each move that the merchant would put up with, and where things stand after the answer to it.
-fn rounds_from(standing: Standing, prices: Prices, to_ask: Ladders) -> List<(Move, Standing)> {
-  gap = steps(to_ask, standing.offer)
-  var options: List<(Move, Word, Size)> = [(:walk_away, standing.offer, walking_cost)]
-  for word in neighbors_of(standing.offer) {
-    options.push((:offer(word), word, stride(gap, steps(to_ask, word)).cost))
+fn queue_unseen(
+  edit waiting: Deque<(Standing, List<Move>)>,
+  edit seen: Set<Standing>,
+  moves: List<Move>,
+  rounds: [(Move, Standing)],
+) {
+  claim every round in rounds { seen.has(round.1) }
+  claim every other in old seen { seen.has(other) }
+  claim every other in seen {
+    is_waiting(waiting.items(), other)
+      or ((old seen).has(other) and not is_waiting((old waiting).items(), other))
   }
 
-  var rounds = List<(Move, Standing)>()
-  for (move, offer, cost) in options {
-    if cost > standing.patience { continue }
-    ask = predict_answer(prices, to_ask, offer)
-    rounds.push((move, Standing { ask, offer, patience: standing.patience - cost }))
+  for (move, next) in rounds {
+    if seen.add(next) { waiting.push_back((next, moves + [move])) }
   }
-
-  rounds
 }
 
-// Gives the same word as `merchant.concession`, by following every shortest ladder from the offer
-// until it's one step from the ask. A search meets about ten offers for each ask, so this saves
-// most of the time that measuring from every offer would take.
-fn predict_answer(prices: Prices, to_ask: Ladders, offer: Word) -> Word {
-  spec ask = to_ask.goal
-  claim if offer == ask { result == ask } else { is_concession(prices, ask, offer, result) }
-
-  if offer == to_ask.goal { return offer }
-  proof ladders_measure_distance(to_ask)
-  proof ladders_measure_distance(Ladders.to(offer))
-  var rungs: List<Word> = [offer]
-  for left in reverse 1..steps(to_ask, offer) {
-    invariant every word: Word { rungs.has(word) == is_between(ask, offer, word, left) }
-
-    rungs = steps_nearer(to_ask, rungs, left)
-    prove every word: Word { rungs.has(word) == is_between(ask, offer, word, left) } by {
-      if to_ask.steps_from(word) == left { next_rungs(ask, offer, word, left) }
-    }
-  }
-
-  dearest(prices, rungs)
+spec fn is_waiting(waiting: [(Standing, List<Move>)], standing: Standing) -> Bool {
+  any entry in waiting { entry.0 == standing }
 }
 
-// The words that are one step from one of these rungs, and `left` steps from the ask.
-fn steps_nearer(to_ask: Ladders, rungs: [Word], left: Size) -> List<Word> {
-  claim every word: Word {
-    result.has(word)
-      == (to_ask.steps_from(word) == left and any rung in rungs { is_step(rung, word) })
-  }
-
-  var nearer = List<Word>()
-  for done, rung in rungs {
-    invariant every word: Word {
-      nearer.has(word)
-        == (to_ask.steps_from(word) == left
-          and any earlier in rungs[..done] { is_step(earlier, word) })
-    }
-
-    spec before = nearer
-    neighbors = neighbors_of(rung)
-    for tried, word in neighbors {
-      invariant every other: Word {
-        nearer.has(other)
-          == (before.has(other)
-            or (to_ask.steps_from(other) == left and neighbors[..tried].has(other)))
-      }
-
-      if to_ask.steps_from(word) == left and not nearer.has(word) { nearer.push(word) }
+// A deal is explored once it has a plan, and any other standing once all that can follow it is
+// seen.
+spec fn is_explored(
+  prices: Prices,
+  seen: Set<Standing>,
+  plans: [Plan],
+  standing: Standing,
+) -> Bool {
+  if standing.ask == standing.offer {
+    any plan in plans { plan.price == prices.of_word(standing.ask) }
+  } else {
+    every round: Round {
+      if keeps_the_rules(prices, standing, round) { seen.has(standing_after(standing, round)) }
     }
   }
-
-  nearer
 }
 
-fn steps(to_ask: Ladders, word: Word) -> Size {
-  to_ask.steps_from(word) else panic("a haggle always has a ladder")
+// Once all that's been seen is explored, no haggle can lead anywhere else.
+proof fn nothing_is_missed(
+  prices: Prices,
+  seen: Set<Standing>,
+  plans: [Plan],
+  first: Standing,
+  rounds: [Round],
+) {
+  require seen.has(first) and every standing in seen { is_explored(prices, seen, plans, standing) }
+  claim if replay(prices, first, rounds) is some(last) { seen.has(last) }
+
+  if rounds.size > 0 {
+    nothing_is_missed(prices, seen, plans, first, rounds[..rounds.size - 1])
+  }
 }

@@ -1,5 +1,8 @@
 import ./fixtures { offer, opening }
+import ./ladders { Ladders }
+import ./market { Market }
 import ./merchant { concession }
+import ./neighbors { neighbors_of }
 
 // Tries every move by the real rules, and remembers nothing.
 fn lowest_price_slowly(haggle: Haggle) -> Int {
@@ -30,7 +33,45 @@ test "the search finds the price that trying everything does" {
   expect best_ending(start).price_agreed() == lowest_price_slowly(start)
 }
 
-test "the search predicts the merchant's answer" (prices: Prices, ask: Word, word: Word) {
-  answer = if ask == word { ask } else { concession(prices, Ladders.to(word), ask) }
-  expect predict_answer(prices, Ladders.to(ask), word) == answer
+// Trying every move takes too long at three or four glasses of tea, so this remembers its answers.
+// Unlike the search, it goes depth first, measures from the offer and asks the real merchant.
+type PlainSearch {
+  prices: Prices,
+  ladders: Map<Word, Ladders> = Map(),
+  known: Map<Standing, (Int, Int)> = Map(),
+}
+
+// The lowest price, and the fewest moves that reach it.
+fn PlainSearch.best_from(edit self, now: Standing) -> (Int, Int) {
+  if now.ask == now.offer { return (@prices.of_word(now.ask), 0) }
+  if @known.get(now) is some(answer) { return answer }
+
+  var best = (Int.max_value(), 0)
+  gap = @gap(now.ask, now.offer)
+
+  // Walking away is like offering the same word again: it's no closer, and costs one glass.
+  for word in neighbors_of(now.offer) + [now.offer] {
+    patience = now.patience - (@gap(now.ask, word) - gap + 1)
+    if patience < 0 { continue }
+    ask = if word == now.ask { word } else { concession(@prices, @ladders[word], now.ask) }
+    (price, moves) = @best_from(Standing { ask, offer: word, patience })
+    if (price, moves + 1) < best { best = (price, moves + 1) }
+  }
+
+  @known[now] = best
+  best
+}
+
+fn PlainSearch.gap(edit self, ask: Word, word: Word) -> Int {
+  if not @ladders.has(word) { @ladders[word] = Ladders.to(word) }
+  @ladders[word].steps_from(ask) else panic("there's no ladder")
+}
+
+test "at real stalls, the search finds the lowest price in the fewest moves" {
+  set_time_limit(120s)
+  for start in Market(each(1, 8, 61, 100, 654_321)).openings {
+    var plain = PlainSearch { prices: start.prices }
+    best = best_ending(start)
+    expect (start.prices.of_word(best.ask), best.rounds.size) == plain.best_from(start.standing())
+  }
 }
