@@ -1,3 +1,5 @@
+import codec
+import sha256 { Sha256 }
 import ./bargains { best_ending }
 import ./words { spell }
 
@@ -15,6 +17,34 @@ test "market 8 doesn't change" {
     == ["GOLD SAND", "PONY RAGS", "MOON OATS", "SILK SPUD", "SHIP SALT"]
   expect Market(8).openings[0].prices.posted
     == [1, 8, 7, 1, 8, 7, 7, 4, 5, 3, 9, 9, 2, 8, 6, 9, 5, 1, 6, 2, 3, 3, 4, 6, 4, 2]
+}
+
+fn fingerprint(numbers: [Int]) -> Text {
+  var hash = Sha256()
+  for number in numbers {
+    market = Market(number)
+    posted = market.prices().posted.map(price => "{price}").join("")
+    hash.add("{posted} {opening_words(market).join(" ")}\n")
+  }
+
+  codec.hex(hash.digest()[..8])
+}
+
+// In each of these, the first layout with a fair markup has a merchant who can't be beaten down.
+const once_unbeatable: List<Int> = [
+  61, 185, 331, 415, 618, 791, 874, 918, 1244, 1287, 1574, 1638, 1852, 2165, 2523, 2713, 2819, 2882,
+  2924,
+]
+
+test "the first year's markets don't change" {
+  set_time_limit(120s)
+  year = List.filled_by(365, day => day + 1)
+  expect fingerprint(year.filter(number => not once_unbeatable.has(number))) == "cf142113d3c445d8"
+}
+
+test "markets that are centuries away don't change" {
+  numbers = List.filled_by(30, step => 100_000 + 30_000 * step) + [Int.max_value()]
+  expect fingerprint(numbers) == "5a7341cd415bdc2d"
 }
 
 test "every market has five different haggles, on one list of prices" (number: MarketNumber) {
