@@ -23,6 +23,31 @@ pub spec fn nobody_pays_less(prices: Prices, first: Standing, price: Int) -> Boo
   }
 }
 
+// Whether some haggle from this opening ends in a deal below the merchant's first ask.
+pub spec fn has_a_bargain(opening: Haggle) -> Bool {
+  any deal: Haggle {
+    deal.comes_from(opening) and deal.is_agreed() and opening.prices.of_word(deal.ask) < opening.prices.of_word(opening.ask)
+  }
+}
+
+pub fn can_be_beaten_down(opening: Haggle) -> Bool {
+  proved require opening.rounds.is_empty()
+  claim result == has_a_bargain(opening)
+
+  // Most merchants give way before any tea is spent, and that search is far shorter.
+  for tea in 0..opening.patience {
+    if is_beaten_down_with(opening, tea) { return true }
+  }
+
+  is_beaten_down_with(opening, opening.patience)
+}
+
+// A plan counts only once it has been played by the real rules.
+fn is_beaten_down_with(opening: Haggle, tea: Size) -> Bool {
+  plan = cheapest_plan(opening.prices, Standing { ..opening.standing(), patience: tea })
+  plan.price < opening.prices.of_word(opening.ask) and play_out(opening, plan).is_agreed()
+}
+
 data Plan { price: Int, moves: List<Move> }
 
 // The search only proposes moves. Playing them by the real rules shows that the price can be had.

@@ -2,6 +2,7 @@
 // from its number, so friends who visit the same market get the same haggles.
 import random { Rng }
 import time
+import ./bargains { can_be_beaten_down, has_a_bargain }
 import ./haggle { Haggle }
 import ./ladders { Ladders }
 import ./prices { Prices }
@@ -27,8 +28,20 @@ const fair_markup = 6
 pub type MarketNumber = Int where it >= 1
 
 // `openings` has a haggle for each stall, in order.
-pub data Market { number: MarketNumber, openings: List<Haggle> }
+pub type Market { pub readonly number: MarketNumber, pub readonly openings: List<Haggle> }
   where openings.size == Stall.all.size
+  claim are_fresh(@openings, @openings[0].prices)
+  // Every merchant can be beaten down.
+  claim every opening in @openings { has_a_bargain(opening) }
+
+// Each haggle is at these prices, with no move made yet and all of its stall's tea.
+spec fn are_fresh(openings: [Haggle], prices: Prices) -> Bool {
+  every place, opening in openings {
+    opening.prices == prices
+      and opening.rounds.is_empty()
+      and Stall.all.get(place)?.patience == opening.patience
+  }
+}
 
 pub fn Market.prices(self) -> Prices { @openings[0].prices }
 
@@ -39,16 +52,21 @@ pub fn market_on(date: time.Date) -> MarketNumber {
 }
 
 pub fn Market.new(number: MarketNumber) -> Market {
+  claim result.number == number
+
   var rng = random.new(number)
 
   // About one shuffle in five makes every stall worth a haggle, so this soon ends.
   loop {
     prices = Prices.shuffled(edit rng)
-    if open_stalls(prices, edit rng) is some(openings) { return Market { number, openings } }
+    openings = open_stalls(prices, edit rng) else continue
+    if openings.all(opening => can_be_beaten_down(opening)) { return Market { number, openings } }
   }
 }
 
 fn open_stalls(prices: Prices, edit rng: Rng) -> List<Haggle>? {
+  claim if result is some(openings) { are_fresh(openings, prices) }
+
   var unused_offers = word_set(lowly_offers)
   var openings = List<Haggle>()
   for stall in Stall.all {

@@ -47,6 +47,12 @@ test "markets that are centuries away don't change" {
   expect fingerprint(numbers) == "5a7341cd415bdc2d"
 }
 
+test "the markets that were laid out again don't change" {
+  expect opening_words(Market(61))
+    == ["GOLD SAND", "PONY DUST", "SOUL CLAY", "SILK SPUD", "LOOT TWIG"]
+  expect fingerprint(once_unbeatable) == "54ab4ef89af2b10e"
+}
+
 test "every market has five different haggles, on one list of prices" (number: MarketNumber) {
   market = Market(number)
   expect opening_words(market)[0] == "GOLD SAND"
@@ -64,6 +70,12 @@ test "a merchant opens above the shopper's offer" (number: MarketNumber) {
 
 test "every merchant in the first month can be beaten down" {
   for haggle in Market(each(1..=31)).openings {
+    expect markup(haggle.prices, haggle.ask, best_ending(haggle).ask) > 0
+  }
+}
+
+test "a market is laid out again if one of its merchants can't be beaten down" {
+  for haggle in Market(each(once_unbeatable)).openings {
     expect markup(haggle.prices, haggle.ask, best_ending(haggle).ask) > 0
   }
 }
