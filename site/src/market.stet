@@ -67,26 +67,30 @@ pub fn Market.new(number: MarketNumber) -> Market {
 fn open_stalls(prices: Prices, edit rng: Rng) -> List<Haggle>? {
   claim if result is some(openings) { are_fresh(openings, prices) }
 
-  var unused_offers = word_set(lowly_offers)
   var openings = List<Haggle>()
   for stall in Stall.all {
-    offers = if stall == :rug { word_set("SAND") } else { copy unused_offers }
-    (ask, offer) = try rng.choice(fair_pairs(stall, offers, prices))
-    unused_offers.retain(word => word != offer)
+    fair_pairs = stall_pairs[Int(stall)].filter(((ask, offer)) => {
+      markup(prices, ask, offer) >= fair_markup and openings.all(earlier => earlier.offer != offer)
+    })
+
+    (ask, offer) = try rng.choice(fair_pairs)
     openings.push(try Haggle.open(prices, ask, offer, stall.patience))
   }
 
   openings
 }
 
-// The asks and offers that are the right number of steps apart for this stall, at a fair markup.
-fn fair_pairs(stall: Stall, offers: [Word], prices: Prices) -> List<(Word, Word)> {
+// The build works these out, so that the page needn't at each shuffle.
+const stall_pairs = Stall.all.map(pairs_for)
+
+// The asks and offers that are the right number of steps apart for this stall.
+fn pairs_for(stall: Stall) -> List<(Word, Word)> {
+  offers = word_set(if stall == :rug { "SAND" } else { lowly_offers })
   var pairs = List<(Word, Word)>()
   for ask in word_set(stall.asks) {
     to_ask = Ladders.to(ask)
     for offer in offers {
-      is_fair = markup(prices, ask, offer) >= fair_markup
-      if is_fair and to_ask.steps_from(offer) == stall.gap { pairs.push((ask, offer)) }
+      if to_ask.steps_from(offer) == stall.gap { pairs.push((ask, offer)) }
     }
   }
 
