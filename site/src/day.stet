@@ -1,7 +1,8 @@
 // A day's shopping: a visit to each of a market's stalls in turn.
-import ./bargains { best_ending }
+import ./bargains { best_ending, has_a_bargain, nobody_pays_less }
 import ./haggle { Haggle, Move, Refusal }
 import ./market { Market, MarketNumber, Stall }
+import ./rules { is_allowed }
 
 pub type Tries = Int where it >= 1
 
@@ -14,8 +15,15 @@ pub type Visit {
   // Whether the shopper has asked which word the best price is at.
   pub readonly has_tip: Bool = false,
 }
+  claim @opening.rounds.is_empty() and @haggle.comes_from(@opening)
+  // The best price can be had, nobody can pay less, and it's below the first ask.
+  claim @best.comes_from(@opening) and @best.is_agreed()
+  claim nobody_pays_less(@opening.prices, @opening.start, @opening.prices.of_word(@best.ask))
+  claim @opening.prices.of_word(@best.ask) < @opening.prices.of_word(@opening.ask)
 
 fn Visit.new(stall: Stall, opening: Haggle) -> Visit {
+  proved require opening.rounds.is_empty() and has_a_bargain(opening)
+
   Visit { stall, opening, haggle: opening, best: best_ending(opening) }
 }
 
@@ -38,8 +46,27 @@ pub type Day {
   } else {
     @purchases.size == Stall.all.size
   }
+  // Each visit is to its own stall in this market.
+  claim every purchase in @purchases { is_at(@market, purchase) }
+  claim if @visit is some(visit) { is_at(@market, visit) }
+  // The market never changes, and nor does anything that's been paid for.
+  claim every method {
+    @market == old @market and @purchases.starts_with(old @purchases)
+  }
+  claim every method except [pay] { @purchases == old @purchases }
+
+spec fn is_at(market: Market, visit: Visit) -> Bool {
+  visit.opening == market.openings[Int(visit.stall)] and visit.haggle.prices == market.prices()
+}
+
+spec fn is_untouched(visit: Visit) -> Bool {
+  visit.haggle == visit.opening and visit.tries == 1 and not visit.has_tip
+}
 
 pub fn Day.new(number: MarketNumber) -> Day {
+  claim result.market.number == number and result.purchases.is_empty()
+  claim result.visit is some(visit) and is_untouched(visit)
+
   market = Market(number)
   Day { visit: visit_at(market, 0), market }
 }
@@ -49,11 +76,31 @@ fn visit_at(market: Market, place: Size) -> Visit? {
 }
 
 pub fn Day.play(edit self, move: Move) fails Refusal {
+  claim succeeds == (old @visit is some(before) and is_allowed(before.haggle.standing(), move))
+  claim if fails { identical(self, old self) }
+
+  // It adds a round with this move, and the claim on a haggle's rounds settles the rest.
+  claim if succeeds and old @visit is some(before) {
+    @visit is some(after)
+      and after.haggle.rounds.last() is some(round)
+      and round.move == move
+      and after.haggle.rounds == before.haggle.rounds + [round]
+      and (after.tries, after.has_tip) == (before.tries, before.has_tip)
+  }
+
   if edit @visit is some(visit) { visit.haggle.play(move) } else { fail Refusal.already_agreed }
 }
 
 // Goes back to this stall's opening offers, which counts as another try.
 pub fn Day.start_over(edit self) {
+  claim if old @visit is some(before) {
+    @visit is some(after)
+      and after.haggle.rounds.is_empty()
+      and after.haggle.standing() == before.opening.standing()
+      and after.tries == before.tries + Int(not before.haggle.rounds.is_empty())
+      and after.has_tip == before.has_tip
+  }
+
   if edit @visit is some(visit) and not visit.haggle.rounds.is_empty() {
     visit.haggle = visit.opening
     visit.tries += 1
@@ -61,15 +108,25 @@ pub fn Day.start_over(edit self) {
 }
 
 pub fn Day.restore_tries(edit self, tries: Tries) {
+  claim if old @visit is some(before) { @visit == Visit { ..before, tries } }
+
   if edit @visit is some(visit) { visit.tries = tries }
 }
 
 pub fn Day.take_tip(edit self) {
+  claim if old @visit is some(before) { @visit == Visit { ..before, has_tip: true } }
+
   if edit @visit is some(visit) { visit.has_tip = true }
 }
 
 // Pays for the item and goes on to the next stall, if there's a deal.
 pub fn Day.pay(edit self) {
+  claim if old @visit is some(before) and before.haggle.is_agreed() {
+    @purchases == old @purchases + [before] and if @visit is some(next) { is_untouched(next) }
+  } else {
+    identical(self, old self)
+  }
+
   visit = @visit else return
   if not visit.haggle.is_agreed() { return }
   @purchases.push(visit)
