@@ -12,6 +12,11 @@ pub table Verdict | stars: Size | label: Str {
 
 // A bargain is at least halfway from the asking price to the best one.
 pub fn verdict(asked: Int, best: Int, paid: Int) -> Verdict {
+  // There's a star for beating the ask, one for getting halfway, and one for the best price.
+  claim if best < asked {
+    result.stars == Int(paid < asked) + Int(2 * paid <= asked + best) + Int(paid <= best)
+  }
+
   if paid <= best { return :steal }
   if paid >= asked { return :fleeced }
   if paid - best <= asked - paid { :bargain } else { :fair }
@@ -43,15 +48,26 @@ pub fn Line.help(self) -> Text {
 pub data Receipt { market: Int, lines: List<Line>, asked: Int, paid: Int, best: Int }
 
 pub fn Receipt.new(day: Day) -> Receipt {
-  claim result.lines.size == day.purchases.size
+  claim result.market == day.market.number and result.lines.size == day.purchases.size
   claim every place, purchase in day.purchases {
     line = result.lines[place]
     line.stall == purchase.stall
       and line.agreed == purchase.haggle.offer
-      and line.paid == purchase.haggle.prices.of_word(line.agreed)
+      and line.paid == day.market.prices().of_word(line.agreed)
+      and line.ask == day.market.openings[place].ask
+      and line.asked == day.market.prices().of_word(line.ask)
+      and line.best == day.market.prices().of_word(purchase.best.ask)
+      and (line.tries, line.has_tip) == (purchase.tries, purchase.has_tip)
+  }
+
+  // Nobody has beaten the best price, and nobody is praised for paying the first ask or more.
+  claim every line in result.lines {
+    line.best <= line.paid and (line.verdict().stars > 0) == (line.paid < line.asked)
   }
 
   claim result.paid == result.lines.sum(line => line.paid)
+  claim result.asked == result.lines.sum(line => line.asked)
+  claim result.best == result.lines.sum(line => line.best)
 
   lines = day.purchases.map(line_for)
   Receipt {

@@ -5,6 +5,7 @@ expect verdict(20, 10, 10) == :steal
 expect verdict(20, 10, each(11, 15)) == :bargain
 expect verdict(20, 10, each(16, 19)) == :fair
 expect verdict(20, 10, each(20, 30)) == :fleeced
+expect verdict(21, 10, 15) == :bargain and verdict(21, 10, 16) == :fair
 expect verdict(20, 22, 22) == :steal
 
 expect Verdict.bargain.star_text() == "★★☆"
