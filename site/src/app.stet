@@ -2,9 +2,11 @@ import router
 import site
 import widgets/shortcuts
 import widgets/toasts
-import ./day { Visit }
+import ./day { Day, Visit }
+import ./saving
 import ./shopping
 import ./views/basket { Basket }
+import ./views/clicks { is_first_click }
 import ./views/closing { Closing }
 import ./views/counter { Counter }
 import ./views/deal { Deal }
@@ -14,6 +16,14 @@ import ./views/scene { Scene }
 import ./views/standing { Standing }
 
 const config = site.Config { base: "./" }
+
+// Nothing is paid for by the second half of a double click. The only other way to pay is to resume
+// a saved day.
+claim before shopping.pay() { is_first_click returned true }
+claim never uses Day.pay except [shopping.pay, saving.resume]
+
+// The count of tries is set only from a saved day.
+claim never uses Day.restore_tries except [saving.resume]
 
 view Page() {
   var listener = shortcuts.Listener()

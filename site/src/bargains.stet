@@ -26,7 +26,9 @@ pub spec fn nobody_pays_less(prices: Prices, first: Standing, price: Int) -> Boo
 // Whether some haggle from this opening ends in a deal below the merchant's first ask.
 pub spec fn has_a_bargain(opening: Haggle) -> Bool {
   any deal: Haggle {
-    deal.comes_from(opening) and deal.is_agreed() and opening.prices.of_word(deal.ask) < opening.prices.of_word(opening.ask)
+    deal.comes_from(opening)
+      and deal.is_agreed()
+      and opening.prices.of_word(deal.ask) < opening.prices.of_word(opening.ask)
   }
 }
 
