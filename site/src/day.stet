@@ -97,13 +97,15 @@ pub fn Day.start_over(edit self) {
     @visit is some(after)
       and after.haggle.rounds.is_empty()
       and after.haggle.standing() == before.opening.standing()
-      and after.tries == before.tries + Int(not before.haggle.rounds.is_empty())
+      and after.tries == min(before.tries + Int(before.haggle.rounds.size > 0), Int.max_value())
       and after.has_tip == before.has_tip
   }
 
   if edit @visit is some(visit) and not visit.haggle.rounds.is_empty() {
     visit.haggle = visit.opening
-    visit.tries += 1
+
+    // A saved day can hold any count, even the largest.
+    if visit.tries < Int.max_value() { visit.tries += 1 }
   }
 }
 

@@ -1,4 +1,5 @@
 import ./day { Day }
+import ./drafts { choices_in }
 import ./haggle { Haggle, Move }
 import ./prices { Prices }
 import ./words { listed }
@@ -18,6 +19,39 @@ pub fn offer(word: Str) -> Move { :offer(listed(word)) }
 pub fn play_all(edit day: Day, moves: Str) {
   for move in moves.words() {
     day.play(if move == "walk" { :walk_away } else { offer(move) })
+  }
+}
+
+// Something that a shopper might do. Each number picks one of the offers that can be drafted.
+pub type Step = try_offer(u8) | walk | start_over | take_tip | pay | settle(u8) | buy(u8)
+pub type Steps = List<Step> where it.size <= 24
+
+pub fn take_step(edit day: Day, step: Step) {
+  match step {
+    :try_offer(pick) => try_offer(edit day, pick)
+    :walk => day.play(:walk_away) catch _ {}
+    :start_over => day.start_over()
+    :take_tip => day.take_tip()
+    :pay => day.pay()
+    :settle(pick) => settle(edit day, pick)
+    :buy(pick) => {
+      settle(edit day, pick)
+      day.pay()
+    }
+  }
+}
+
+fn try_offer(edit day: Day, pick: Int) {
+  choices = day.visit.map(visit => choices_in(visit.haggle)) else []
+  if not choices.is_empty() { day.play(:offer(choices[pick % choices.size].word)) catch _ {} }
+}
+
+// Tries one offer after another until there's a deal.
+fn settle(edit day: Day, first_pick: Int) {
+  var pick = first_pick
+  while day.visit?.haggle.is_agreed() == false {
+    try_offer(edit day, pick)
+    pick += 1
   }
 }
 

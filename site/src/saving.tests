@@ -1,5 +1,5 @@
 import test_tabs { css }
-import ./fixtures { best_moves }
+import ./fixtures { Step, Steps, best_moves, take_step }
 import ./playing { asking, buy, drafted, make_moves, open_market, pick, text_of }
 
 fn paid_after(moves: List<Text>) -> SavedVisit {
@@ -10,6 +10,60 @@ test "a saved day is resumed only as far as it kept the rules" {
   damaged = paid_after(each(["BAND", "BARK"], ["BAND", "????"], ["BAND"]))
   day = resume(8, [damaged, paid_after(["BALD"])])
   expect day.purchases.is_empty() and saved_visits(day)[0].moves == ["BAND"]
+}
+
+fn reloaded(day: Day) -> Day {
+  var diary = Diary {}
+  diary.markets[day.market.number] = saved_visits(day)
+  resume(day.market.number, json.decode<Diary>(json.encode(diary)).visits_to(day.market.number))
+}
+
+test "any day is resumed just as it was left, partway through or at its end" (
+  market: MarketNumber,
+  steps: Steps,
+) {
+  set_time_limit(120s)
+  var day = Day(market)
+  for step in steps { take_step(edit day, step) }
+  expect reloaded(day) == day
+  while day.visit is not none { take_step(edit day, :buy(0)) }
+  expect reloaded(day) == day
+}
+
+fn started_over(tries: Tries) -> SavedVisit {
+  var day = resume(8, [SavedVisit { moves: ["BAND"], tries, has_tip: false, is_paid: false }])
+  day.start_over()
+  saved_visits(day)[0]
+}
+
+test "a stall can be started over, whatever count of tries was saved" (tries: Tries) {
+  visit = started_over(tries)
+  expect visit.moves.is_empty() and visit.tries >= tries
+}
+
+expect started_over(Int.max_value()).tries == Int.max_value()
+
+test "a diary from the first release is still read" with test_tabs {
+  rug = `{"moves":["BAND","BARD","-"],"tries":2,"has_tip":false,"is_paid":true}`
+  teapot = `{"moves":["-","RUGS"],"tries":1,"has_tip":true,"is_paid":false}`
+  tab = open_market()
+  tab.store(:local, "diary", "\{\"markets\":[[8,[{rug},{teapot}]]]\}")
+  tab.reload()
+  expect text_of(tab, ".basket b") == "11" and drafted(tab) == "RUGS"
+  expect text_of(tab, ".tip") == "Psst! Meet at RUNS." and tab.count(css(".glass.full")) == 1
+}
+
+test "each kind of step is saved at once" with test_tabs {
+  tab = open_market()
+  make_moves(tab, "BAND")
+  tab.reload()
+  expect drafted(tab) == "BAND"
+  tab.click("Start over")
+  tab.reload()
+  expect drafted(tab) == "SAND"
+  buy(tab, ["BAND BALD"])
+  tab.reload()
+  expect text_of(tab, ".basket b") == "19"
 }
 
 test "a reload keeps the haggle, the tries and the tip, and at last the receipt" with test_tabs {
