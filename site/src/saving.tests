@@ -18,15 +18,17 @@ fn reloaded(day: Day) -> Day {
   resume(day.market.number, json.decode<Diary>(json.encode(diary)).visits_to(day.market.number))
 }
 
-test "any day is resumed just as it was left, partway through or at its end" (
-  market: MarketNumber,
-  steps: Steps,
-) {
+test "any day is resumed just as it was left" (market: MarketNumber, steps: Steps) {
   set_time_limit(120s)
   var day = Day(market)
   for step in steps { take_step(edit day, step) }
   expect reloaded(day) == day
-  while day.visit is not none { take_step(edit day, :buy(0)) }
+}
+
+test "a finished day is resumed just as it was left" {
+  var day = Day(each(1, 8, 61, 654_321, Int.max_value()))
+  pick: u8 = each(0, 3, 7)
+  while day.visit is not none { take_step(edit day, :buy(pick)) }
   expect reloaded(day) == day
 }
 
