@@ -24,6 +24,28 @@ test "the day ends with an itemized receipt" {
   expect text_of(tab, ".thanks") == "Thank you! No refunds."
 }
 
+test "the receipt knows a perfect day, and one that cost more than was asked" {
+  set_time_limit(120s)
+
+  // These end at BONK 31, BOOK 29, BEGS 29, SOUK 24 and SANE 23.
+  poor_moves: List<Text> = [
+    "BAND BANG BANK BONK",
+    "BAGS BOGS BOOS BOOK",
+    "OUTS BUTS BUDS BEDS BEGS",
+    "SPED SPUD SPUR SOUR SOUK",
+    "SALE KALE PALE SALE SAFE SANE",
+  ]
+  (moves, paid, haggled, thanks) = each(
+    (best_moves, 57, "off 68", "Please never come back."),
+    (poor_moves, 136, "up 11", "Thank you! No refunds."),
+  )
+  tab = open_market()
+  buy(tab, moves)
+  expect text_of(tab, ".totals .amount")
+    == "Total paid {paid} | First asked 125 | Haggled {haggled} | Best possible 57"
+  expect text_of(tab, ".thanks") == thanks
+}
+
 test "each stall's best haggle is shown at the end" {
   set_time_limit(120s)
   tab = open_market()

@@ -1,5 +1,5 @@
-import test_tabs { css }
-import ../playing { asking, drafted, make_moves, open_market, pick, text_of }
+import test_tabs { css, open_tab }
+import ../playing { asking, buy, drafted, make_moves, open_market, pick, text_of }
 
 with test_tabs
 
@@ -23,7 +23,16 @@ test "haggling again can turn a poor deal into the best one" {
   tab.click("Haggle again")
   make_moves(tab, "BAND BARD walk")
   expect text_of(tab, ".rating, .deal h2") == "★★★ | A steal"
+  expect tab.is_visible("Humphrey first asked 23. Nobody could have paid less than you.")
   expect tab.is_visible("Pay 11 coins") and not tab.is_visible("Haggle again")
+}
+
+test "a steal at market 61's teapot costs less than Lily asked" {
+  tab = open_tab("/?market=61")
+  buy(tab, ["walk BAND BEND"])
+  make_moves(tab, "BUST BUNT HUNT")
+  expect text_of(tab, ".rating, .deal h2") == "★★★ | A steal" and tab.is_visible("Pay 12 coins")
+  expect tab.is_visible("Lily first asked 25. Nobody could have paid less than you.")
 }
 
 test "starting over refills the tea, and drops a draft" {
