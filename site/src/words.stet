@@ -37,6 +37,12 @@ pub fn with_letter(word: Word, position: Position, letter: Letter) -> Spelling {
 
 // Whether changing exactly one letter turns one word into the other.
 pub fn is_step(from: Word, to: Word) -> Bool {
+  claim result == any changed: Position {
+    every position: Position {
+      (letters(from)[position] != letters(to)[position]) == (position == changed)
+    }
+  }
+
   (a, b) = (letters(from), letters(to))
   Int(a[0] != b[0]) + Int(a[1] != b[1]) + Int(a[2] != b[2]) + Int(a[3] != b[3]) == 1
 }

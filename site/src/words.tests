@@ -8,6 +8,7 @@ expect write(with_letter(listed("SAND"), 2, 'Q')) == "SAQD"
 
 test "every entry of words.txt is a word, and they're in alphabetical order" {
   expect word_count == word_list.words().list().size
+  for word, entry in word_list.words().list() { expect spell(word).bytes == entry }
   for word in 1..word_count { expect spell(word - 1) < spell(word) }
 }
 
