@@ -10,6 +10,9 @@ import ./words { Word }
 pub fn best_ending(start: Haggle) -> Haggle {
   claim result.is_agreed() and result.comes_from(start)
   claim nobody_pays_less(start.prices, start.standing(), start.prices.of_word(result.ask))
+  claim if start.rounds.is_empty() and has_a_bargain(start) {
+    start.prices.of_word(result.ask) < start.prices.of_word(start.ask)
+  }
 
   play_out(start, cheapest_plan(start.prices, start.standing()))
 }
