@@ -71,7 +71,6 @@ proof fn no_word_is_a_shortcut(from: Word, word: Word, to: Word) {
 
   (to_word, to_end) = (Ladders.to(word), Ladders.to(to))
   ladders_measure_distance(to_word)
-  ladders_measure_distance(to_end)
   if to_word.steps_from(from) is some(first) and to_end.steps_from(word) is some(second) {
     no_ladder_is_shorter(
       to_end,

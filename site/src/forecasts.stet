@@ -91,13 +91,7 @@ fn steps_nearer(to_ask: Ladders, rungs: [Word], left: Size) -> List<Word> {
   }
 
   var nearer = List<Word>()
-  for done, rung in rungs {
-    invariant every word: Word {
-      nearer.has(word)
-        == (to_ask.steps_from(word) == left
-          and any earlier in rungs[..done] { is_step(earlier, word) })
-    }
-
+  for rung in rungs {
     spec before = nearer
     neighbors = neighbors_of(rung)
     for tried, word in neighbors {

@@ -44,7 +44,10 @@ pub fn Ladders.to(goal: Word) -> Ladders {
   routes[goal] = Route { length: 0, next: goal }
   var ring: Size = 0
   loop {
+    // The inner rings are explored, and nothing beyond this one has a route.
     invariant is_searched_up_to(routes, goal, ring)
+
+    // Each ring reaches at least one more word, so the rings run out.
     invariant ring + count_unreached(routes) <= word_count
     decreases count_unreached(routes)
 
