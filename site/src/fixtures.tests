@@ -43,7 +43,9 @@ pub fn take_step(edit day: Day, step: Step) {
 
 fn try_offer(edit day: Day, pick: Int) {
   choices = day.visit.map(visit => choices_in(visit.haggle)) else []
-  if not choices.is_empty() { day.play(:offer(choices[pick % choices.size].word)) catch _ {} }
+  if not choices.is_empty() {
+    day.play(:offer(choices[pick % choices.size].word)) catch _ {}
+  }
 }
 
 // Tries one offer after another until there's a deal.
