@@ -1,5 +1,5 @@
 import test_tabs { css }
-import ./fixtures { Step, Steps, best_moves, take_step }
+import ./fixtures { Step, Steps, best_moves, play_all, take_step }
 import ./playing { asking, buy, drafted, make_moves, open_market, pick, text_of }
 
 fn paid_after(moves: List<Text>) -> SavedVisit {
@@ -12,10 +12,14 @@ test "a saved day is resumed only as far as it kept the rules" {
   expect day.purchases.is_empty() and saved_visits(day)[0].moves == ["BAND"]
 }
 
-fn reloaded(day: Day) -> Day {
+fn diary_text(day: Day) -> Text {
   var diary = Diary {}
   diary.markets[day.market.number] = saved_visits(day)
-  resume(day.market.number, json.decode<Diary>(json.encode(diary)).visits_to(day.market.number))
+  json.encode(diary)
+}
+
+fn reloaded(day: Day) -> Day {
+  resume(day.market.number, json.decode<Diary>(diary_text(day)).visits_to(day.market.number))
 }
 
 test "any day is resumed just as it was left" (market: MarketNumber, steps: Steps) {
@@ -92,6 +96,17 @@ test "two tabs at one market take turns at the same haggle" with test_tabs {
   expect asking(second) == "BOLD, 24 coins" and drafted(second) == "BAND"
   buy(second, ["BALD"])
   expect text_of(first, ".basket b") == "19"
+}
+
+test "a tab that hasn't heard of a purchase doesn't undo it" with test_tabs {
+  var elsewhere = Day(8)
+  play_all(edit elsewhere, best_moves[0])
+  elsewhere.pay()
+  tab = open_market()
+  tab.store(:local, "diary", diary_text(elsewhere), is_heard: false)
+  tab.click("Walk away")
+  tab.reload()
+  expect text_of(tab, ".basket b") == "11" and asking(tab) == "PONY, 27 coins"
 }
 
 test "the page goes on when storage is unreadable, or full" with test_tabs {
