@@ -1,4 +1,5 @@
-import test_tabs { css }
+import test_tabs { BrowserTab, css }
+import ./drafts { choices_in }
 import ./fixtures { Step, Steps, best_moves, play_all, take_step }
 import ./playing { asking, buy, drafted, make_moves, open_market, pick, text_of }
 
@@ -107,6 +108,42 @@ test "a tab that hasn't heard of a purchase doesn't undo it" with test_tabs {
   tab.click("Walk away")
   tab.reload()
   expect text_of(tab, ".basket b") == "11" and asking(tab) == "PONY, 27 coins"
+}
+
+fn day_after(steps: [Step]) -> Day {
+  var day = Day(8)
+  for step in steps { take_step(edit day, step) }
+  day
+}
+
+// Opens the page on this day, and drafts an offer if one can be made.
+fn open_with_draft(day: Day) -> BrowserTab {
+  tab = open_market()
+  if day != Day(8) { tab.store(:local, "diary", diary_text(day)) }
+  choices = day.visit.map(visit => choices_in(visit.haggle)) else []
+  if choices.first_where(choice => choice.is_allowed) is some(choice) {
+    pick(tab, spell(choice.word))
+  }
+
+  tab
+}
+
+test "any step in a tab that's behind leaves the saved day alone, and catches up with it" (
+  heard: Steps,
+  missed: Steps,
+  which: u8,
+) with test_tabs {
+  set_time_limit(120s)
+  (behind, newest) = (day_after(heard), day_after(heard + missed))
+  if behind == newest { return }
+  tab = open_with_draft(behind)
+  tab.store(:local, "diary", diary_text(newest), is_heard: false)
+
+  // Every button at a stall takes a step, apart from the tiles and letters.
+  buttons = tab.texts(css("main button:enabled:not(.plain)"))
+  tab.click(css("main button", text: buttons[which % buttons.size]))
+  expect tab.stored(:local, "diary") == diary_text(newest)
+  expect text_of(tab, "main") == text_of(open_market(), "main")
 }
 
 test "the page goes on when storage is unreadable, or full" with test_tabs {
