@@ -19,6 +19,27 @@ pub fn Diary.visits_to(self, market: MarketNumber) -> List<SavedVisit> {
   @markets.get(market) else []
 }
 
+// Saves a day that has gone on from `known`. Returns false if another tab has saved something else
+// at this market since.
+pub fn Diary.record(
+  edit self,
+  market: MarketNumber,
+  known: List<SavedVisit>,
+  visits: List<SavedVisit>,
+) -> Bool {
+  claim result == (not (old @markets).has(market) or (old @markets).get(market) == known)
+  claim if result { @markets.get(market) == visits } else { identical(self, old self) }
+
+  // Nothing is erased that this tab hasn't seen, at this market or any other.
+  claim every number, saved in old @markets {
+    @markets.get(number) == saved or (number == market and saved == known)
+  }
+
+  if @markets.get(market) is some(saved) and saved != known { return false }
+  @markets[market] = copy visits
+  true
+}
+
 pub fn saved_visits(day: Day) -> List<SavedVisit> {
   var saved = day.purchases.map(visit => saved_visit(visit, is_paid: true))
   if day.visit is some(visit) { saved.push(saved_visit(visit)) }

@@ -106,9 +106,13 @@ test "a tab that hasn't heard of a purchase doesn't undo it" with test_tabs {
   tab = open_market()
   tab.store(:local, "diary", diary_text(elsewhere), is_heard: false)
   tab.click("Walk away")
+  expect tab.is_visible("Another tab got there first, so that step wasn’t taken.")
   tab.reload()
   expect text_of(tab, ".basket b") == "11" and asking(tab) == "PONY, 27 coins"
 }
+
+// A day that's untouched, in the middle of a haggle, at a deal, or past its first purchase.
+const stages: List<List<Step>> = [[], [:walk], [:settle(0)], [:buy(0), :walk]]
 
 fn day_after(steps: [Step]) -> Day {
   var day = Day(8)
@@ -128,20 +132,18 @@ fn open_with_draft(day: Day) -> BrowserTab {
   tab
 }
 
-test "any step in a tab that's behind leaves the saved day alone, and catches up with it" (
-  heard: Steps,
-  missed: Steps,
-  which: u8,
-) with test_tabs {
+test "any step in a tab that's behind leaves the saved day alone, and catches up" with test_tabs {
   set_time_limit(120s)
-  (behind, newest) = (day_after(heard), day_after(heard + missed))
+  heard = each(stages)
+  missed: Step = each(:walk, :start_over, :take_tip, :buy(0))
+  (behind, newest) = (day_after(heard), day_after(heard + [missed]))
   if behind == newest { return }
   tab = open_with_draft(behind)
   tab.store(:local, "diary", diary_text(newest), is_heard: false)
 
   // Every button at a stall takes a step, apart from the tiles and letters.
   buttons = tab.texts(css("main button:enabled:not(.plain)"))
-  tab.click(css("main button", text: buttons[which % buttons.size]))
+  tab.click(css("main button", text: buttons[each(0..4) % buttons.size]))
   expect tab.stored(:local, "diary") == diary_text(newest)
   expect text_of(tab, "main") == text_of(open_market(), "main")
 }

@@ -2,6 +2,7 @@
 import locale
 import router
 import storage
+import widgets/toasts
 import ./day { Day }
 import ./drafts { Draft, blank_draft, choices_in }
 import ./haggle { Move }
@@ -89,7 +90,12 @@ fn day_at(market: MarketNumber) -> Day { resume(market, @diary.value.visits_to(m
 
 fn save() {
   (market, visits) = (@day.market.number, saved_visits(@day))
-  @diary.change(it => it.markets[market] = copy visits)
+
+  // `value` is what this tab has heard of, and `change` is given what's really there.
+  known = @diary.value.visits_to(market)
+  if @diary.change(it => it.record(market, known, visits)) { return }
+  load(market)
+  toasts.show("Another tab got there first, so that step wasn’t taken.")
 }
 
 // Follows what another tab has done at this market.
