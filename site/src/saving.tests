@@ -1,4 +1,4 @@
-import test_tabs { BrowserTab, css }
+import test_tabs { BrowserTab, css, open_tab }
 import ./drafts { choices_in }
 import ./fixtures { Step, Steps, best_moves, play_all, take_step }
 import ./playing { asking, buy, drafted, make_moves, open_market, pick, text_of }
@@ -146,6 +146,20 @@ test "any step in a tab that's behind leaves the saved day alone, and catches up
   tab.click(css("main button", text: buttons[each(0..4) % buttons.size]))
   expect tab.stored(:local, "diary") == diary_text(newest)
   expect text_of(tab, "main") == text_of(open_market(), "main")
+}
+
+test "a move at another market doesn't drop this one's first draft" with test_tabs {
+  (tab, other) = (open_market(), open_tab("/?market=9"))
+  pick(tab, "BAND")
+  other.click("Walk away")
+  expect drafted(tab) == "BAND"
+}
+
+test "a day isn't lost when its diary is cleared under it" with test_tabs {
+  tab = open_market()
+  buy(tab, ["BAND BALD"])
+  tab.store(:local, "diary", none)
+  expect text_of(tab, ".basket b") == "19"
 }
 
 test "the page goes on when storage is unreadable, or full" with test_tabs {
