@@ -162,6 +162,22 @@ test "a day isn't lost when its diary is cleared under it" with test_tabs {
   expect text_of(tab, ".basket b") == "19"
 }
 
+test "a diary with no news of this market changes nothing here, and saving goes on" with test_tabs {
+  set_time_limit(120s)
+  var day = day_after(each(stages))
+  tab = open_with_draft(day)
+  shown = tab.screen()
+  text = each(none, some("not JSON"), some(diary_text(Day(9))))
+  tab.store(:local, "diary", text, is_heard: each(true, false))
+  expect tab.screen() == shown
+
+  tab.click("Ask for a tip")
+  day.take_tip()
+  diary = json.decode<Diary>(tab.stored(:local, "diary") else "")
+  expect diary.visits_to(8) == saved_visits(day)
+  expect diary.markets.has(9) == (text == diary_text(Day(9)))
+}
+
 test "the page goes on when storage is unreadable, or full" with test_tabs {
   tab = open_market()
   tab.store(:local, "diary", "not JSON")
