@@ -19,6 +19,11 @@ pub fn Diary.visits_to(self, market: MarketNumber) -> List<SavedVisit> {
   @markets.get(market) else []
 }
 
+// Whether some other day than `known` is saved at this market. Having nothing saved isn't news.
+pub fn Diary.has_news(self, market: MarketNumber, known: List<SavedVisit>) -> Bool {
+  @markets.get(market) is some(saved) and saved != known
+}
+
 // Saves a day that has gone on from `known`. Returns false if another tab has saved something else
 // at this market since.
 pub fn Diary.record(
@@ -35,7 +40,7 @@ pub fn Diary.record(
     @markets.get(number) == saved or (number == market and saved == known)
   }
 
-  if @markets.get(market) is some(saved) and saved != known { return false }
+  if @has_news(market, known) { return false }
   @markets[market] = copy visits
   true
 }

@@ -155,6 +155,18 @@ test "a move at another market doesn't drop this one's first draft" with test_ta
   expect drafted(tab) == "BAND"
 }
 
+test "a saved day that no longer fits doesn't drop a draft, or stop a move" with test_tabs {
+  (tab, other) = (open_market(), open_tab("/?market=9"))
+  var diary = Diary {}
+  diary.markets[8] = [paid_after(["BAND", "BARK"])]
+  tab.store(:local, "diary", json.encode(diary))
+  pick(tab, "BALD")
+  other.click("Walk away")
+  tab.click("Offer BALD")
+  tab.reload()
+  expect tab.is_visible("Pay 19 coins")
+}
+
 test "a day isn't lost when its diary is cleared under it" with test_tabs {
   tab = open_market()
   buy(tab, ["BAND BALD"])

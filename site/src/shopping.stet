@@ -32,7 +32,7 @@ pub live preview = if @choice is some(choice) {
 task follow_address {
   restart on router.url
 
-  if addressed_market() != @day.market.number { load(addressed_market()) }
+  if addressed_market() != @day.market.number { load(day_at(addressed_market())) }
 }
 
 pub fn go_to_another_market() {
@@ -94,17 +94,21 @@ fn save() {
   // `value` is what this tab has heard of, and `change` is given what's really there.
   known = @diary.value.visits_to(market)
   if @diary.change(it => it.record(market, known, visits)) { return }
-  load(market)
+  load(day_at(market))
   toasts.show("Another tab got there first, so that step wasn’t taken.")
 }
 
 // Follows what another tab has done at this market.
 fn catch_up() {
-  if @diary.value.visits_to(@day.market.number) != saved_visits(@day) { load(@day.market.number) }
+  if not @diary.value.has_news(@day.market.number, saved_visits(@day)) { return }
+
+  // Saved moves that no longer fit can come to the same day, and then the draft should stay.
+  resumed = day_at(@day.market.number)
+  if resumed != @day { load(resumed) }
 }
 
-fn load(market: MarketNumber) {
-  @day = day_at(market)
+fn load(take resumed: Day) {
+  @day = resumed
   @draft = blank_draft(@choices)
 }
 
