@@ -1,3 +1,6 @@
+import codec
+import sha256 { Sha256 }
+
 expect spell(listed("GOLD")) == "GOLD"
 expect read_word(each("", "GOL", "GOLDS", "gold", "GOLQ", "GÖL")) is none
 
@@ -13,3 +16,10 @@ test "every entry of words.txt is a word, and they're in alphabetical order" {
 }
 
 test "a word is found by its spelling" (word: Word) { expect read_word(spell(word)) == word }
+
+// One more word can change a merchant's answers, and so a saved day, though no opening changes.
+test "the list doesn't change" {
+  var hash = Sha256()
+  for word in 0..word_count { hash.add(spell(word)) }
+  expect word_count == 2032 and codec.hex(hash.digest()[..8]) == "8b51e852d29d0c3f"
+}
