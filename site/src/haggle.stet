@@ -85,6 +85,8 @@ pub fn stride(gap_before: Size, gap_after: Size) -> Stride {
 
 // Makes the shopper's move, and the merchant's answer to it.
 pub fn Haggle.play(edit self, move: Move) fails Refusal {
+  claim never panics
+  claim terminates
   claim if fails { identical(self, old self) }
   claim @prices == old @prices and @start == old @start
 
@@ -151,6 +153,14 @@ pub fn Haggle.play(edit self, move: Move) fails Refusal {
 pub fn Haggle.after(self, move: Move) -> Haggle? {
   claim (result is not none) == is_allowed(@standing(), move)
 
+  // A preview is this haggle with that one move added, so it's what playing the move would give.
+  claim if result is some(next) {
+    next.comes_from(self)
+      and next.rounds.last() is some(round)
+      and round.move == move
+      and next.rounds == @rounds + [round]
+  }
+
   var next = self
   next.play(move) catch _ { return none }
   next
@@ -166,6 +176,7 @@ fn Haggle.weigh(self, move: Move) -> (Ladders, Size, Size) {
   to_word = Ladders.to(word)
   proof ladders_measure_distance(@to_offer)
   proof ladders_measure_distance(to_word)
+  proof gap_after_an_offer(self, to_word)
   gap = to_word.steps_from(@ask) else panic("one more step extends the ladder")
   (to_word, gap, stride(@gap, gap).cost)
 }
