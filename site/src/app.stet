@@ -1,4 +1,3 @@
-import router
 import site
 import widgets/shortcuts
 import widgets/toasts
@@ -39,7 +38,7 @@ view Page() {
         <h1>"Meet Me at a Word"</h1>
         <p>
           <span>"Night market no. {shopping.day.market.number}"</span>
-          if router.query("market") is not none { " · " <a href="./">"Go to today’s"</a> }
+          if not shopping.is_today { " · " <LinkToToday/> }
         </p>
       </hgroup>
       <Basket/>
@@ -52,6 +51,16 @@ view Page() {
     }
     <toasts.ToastList/>
   </div>
+}
+
+view LinkToToday() {
+  // After midnight, this tab may be at the plain address already, and then the link changes nothing
+  // by itself. A click with a key held down is for another tab, or a download.
+  fn follow(event: PointerEvent) {
+    if not (event.ctrl or event.meta or event.shift or event.alt) { shopping.open_addressed_market() }
+  }
+
+  <a href="./" on.click={follow(event)}>"Go to today’s"</a>
 }
 
 view AtStall(visit: Visit) {

@@ -13,8 +13,10 @@ import ./words { Letter, Position }
 
 live diary = storage.slot("diary", Diary {}, on.outside_change: catch_up())
 
+var today: MarketNumber = todays_market()
 pub var day: Day = day_at(addressed_market())
 
+pub live is_today = @day.market.number == @today
 pub live receipt = Receipt(@day)
 pub live is_haggling = @day.visit is some(visit) and not visit.haggle.is_agreed()
 pub live choices = @day.visit.map(visit => choices_in(visit.haggle)) else []
@@ -32,6 +34,19 @@ pub live preview = if @choice is some(choice) {
 task follow_address {
   restart on router.url
 
+  open_addressed_market()
+}
+
+// One long sleep until midnight would end late if the device slept too, or its clock was changed.
+task follow_calendar {
+  loop {
+    await sleep(20s)
+    @today = todays_market()
+  }
+}
+
+pub fn open_addressed_market() {
+  @today = todays_market()
   if addressed_market() != @day.market.number { load(day_at(addressed_market())) }
 }
 
@@ -112,7 +127,7 @@ fn load(take resumed: Day) {
   @draft = blank_draft(@choices)
 }
 
-fn addressed_market() -> MarketNumber { linked_market() else todays_market() }
+fn addressed_market() -> MarketNumber { linked_market() else @today }
 
 fn linked_market() -> MarketNumber? { MarketNumber.of(try router.query("market")?.to_int()) }
 
