@@ -2,6 +2,7 @@ import site
 import widgets/shortcuts
 import widgets/toasts
 import ./day { Day, Visit }
+import ./market { MarketNumber }
 import ./saving
 import ./shopping
 import ./views/basket { Basket }
@@ -38,7 +39,11 @@ view Page() {
         <h1>"Meet Me at a Word"</h1>
         <p>
           <span>"Night market no. {shopping.day.market.number}"</span>
-          if not shopping.is_today { " · " <LinkToToday/> }
+          if not shopping.is_today {
+            " · " <LinkToToday/>
+          } else if shopping.market_to_finish is some(number) {
+            " · " <LinkToFinish number={number}/>
+          }
         </p>
       </hgroup>
       <Basket/>
@@ -53,14 +58,25 @@ view Page() {
   </div>
 }
 
+// Each of these two links brings up the other in its place, so a double click would come right back.
 view LinkToToday() {
-  // After midnight, this tab may be at the plain address already, and then the link changes nothing
-  // by itself. A click with a key held down is for another tab, or a download.
   fn follow(event: PointerEvent) {
-    if not (event.ctrl or event.meta or event.shift or event.alt) { shopping.open_addressed_market() }
+    if not is_first_click(event) { return event.prevent_default() }
+
+    // After midnight, this tab may be at the plain address already, and then the link changes
+    // nothing by itself. A click with a key held down is for another tab, or a download.
+    if not (event.ctrl or event.meta or event.shift or event.alt) {
+      shopping.open_addressed_market()
+    }
   }
 
   <a href="./" on.click={follow(event)}>"Go to today’s"</a>
+}
+
+view LinkToFinish(number: MarketNumber) {
+  <a href="?market={number}" on.click={if not is_first_click(event) { event.prevent_default() }}>
+    "Finish market no. {number}"
+  </a>
 }
 
 view AtStall(visit: Visit) {

@@ -3,7 +3,7 @@
 import json { Json }
 import ./day { Day, Tries, Visit }
 import ./haggle { Move }
-import ./market { MarketNumber }
+import ./market { MarketNumber, Stall }
 import ./words { read_word, spell }
 
 // A move is saved as the word that was offered, or as this.
@@ -45,7 +45,44 @@ pub fn Diary.record(
   true
 }
 
+// This goes by what was saved, and resumes nothing. Laying out each market would be slow, and a
+// finished day whose moves no longer fit would seem unfinished.
+pub fn Diary.latest_unfinished(self, today: MarketNumber) -> MarketNumber? {
+  claim if result is some(latest) {
+    latest < today and @markets.get(latest) is some(visits) and is_unfinished(visits)
+  }
+  claim every number, visits in @markets {
+    if 1 <= number < today and is_unfinished(visits) { result is some(latest) and number <= latest }
+  }
+
+  var found: MarketNumber? = none
+  for number, visits in @markets {
+    // The diary may have been edited by hand.
+    market = MarketNumber.of(number) else continue
+    if market < today and is_unfinished(visits) { found = max(market, found else market) }
+  }
+
+  found
+}
+
+fn is_unfinished(visits: [SavedVisit]) -> Bool {
+  spec was_only_looked_at = every visit in visits {
+    visit.moves.size == 0 and visit.tries == 1 and not visit.has_tip and not visit.is_paid
+  }
+  claim result == (not was_only_looked_at and visits.count(visit => visit.is_paid) < 5)
+
+  visits.count(visit => visit.is_paid) < Stall.all.size and visits.any(visit => visit.is_begun())
+}
+
+fn SavedVisit.is_begun(self) -> Bool { not @moves.is_empty() or @has_tip or @tries > 1 or @is_paid }
+
 pub fn saved_visits(day: Day) -> List<SavedVisit> {
+  // Nobody is sent back to a receipt, and no shopping that was broken off is forgotten.
+  claim if day.visit is none { not is_unfinished(result) }
+  claim if day.visit is some(visit) {
+    is_unfinished(result) == (day.purchases.size > 0 or visit.haggle.rounds.size > 0 or visit.tries > 1 or visit.has_tip)
+  }
+
   var saved = day.purchases.map(visit => saved_visit(visit, is_paid: true))
   if day.visit is some(visit) { saved.push(saved_visit(visit)) }
   saved

@@ -198,3 +198,33 @@ test "the page goes on when storage is unreadable, or full" with test_tabs {
   buy(tab, ["BAND BALD"])
   expect asking(tab) == "PONY, 27 coins"
 }
+
+test "each kind of step leaves a day unfinished, until the last thing is paid for" {
+  expect not is_unfinished(saved_visits(day_after([:start_over, :pay])))
+  expect is_unfinished(saved_visits(day_after([:walk])))
+  expect is_unfinished(saved_visits(day_after([:take_tip])))
+  expect is_unfinished(saved_visits(day_after([:walk, :start_over])))
+  expect is_unfinished(saved_visits(day_after([:buy(0)])))
+
+  var day = day_after([:buy(0), :buy(0), :buy(0), :buy(0), :settle(0)])
+  expect is_unfinished(saved_visits(day))
+  day.pay()
+  expect not is_unfinished(saved_visits(day))
+}
+
+test "no unfinished day is found in a diary's odd entries" {
+  var diary = Diary {}
+  expect diary.latest_unfinished(61) is none
+  for number in [Int.max_value(), 0, 61, -3] { diary.markets[number] = [paid_after(["BAND"])] }
+  diary.markets[7] = []
+  diary.markets[8] = saved_visits(Day(8))
+  expect diary.latest_unfinished(61) is none and diary.latest_unfinished(1) is none
+  expect diary.latest_unfinished(62) == 61
+}
+
+test "a day that was saved as finished isn't unfinished, though its moves no longer fit" {
+  var diary = Diary {}
+  diary.markets[331] = List.filled(5, paid_after(["BAND", "BARK"]))
+  expect resume(331, diary.visits_to(331)).purchases.is_empty()
+  expect diary.latest_unfinished(332) is none
+}

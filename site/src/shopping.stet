@@ -17,6 +17,8 @@ var today: MarketNumber = todays_market()
 pub var day: Day = day_at(addressed_market())
 
 pub live is_today = @day.market.number == @today
+pub live market_to_finish = @diary.value.latest_unfinished(@today)
+
 pub live receipt = Receipt(@day)
 pub live is_haggling = @day.visit is some(visit) and not visit.haggle.is_agreed()
 pub live choices = @day.visit.map(visit => choices_in(visit.haggle)) else []

@@ -1,6 +1,11 @@
 // A test's clock starts at 09:00 UTC on 1 March 2027, which is market 60.
+import json
 import test_tabs { BrowserTab, css, open_blank_tab, open_tab, wait }
-import ./playing { asking, drafted, make_moves, pick, text_of }
+import ./playing { asking, buy, drafted, make_moves, pick, text_of }
+import ./day { Day }
+import ./fixtures { take_step }
+import ./market { MarketNumber }
+import ./saving { Diary, saved_visits }
 
 with test_tabs
 
@@ -38,7 +43,7 @@ test "midnight adds a link to the new market, and changes nothing else" {
   expect asking(tab) == "BOLD, 26 coins" and drafted(tab) == "BEND"
   expect text_of(tab, "main") == shown and tab.is_focused(css("#key-E"))
   tab.click("Go to today’s")
-  expect heading(tab) == "Night market no. 61" and tab.address() == "/"
+  expect heading(tab) == "Night market no. 61 · Finish market no. 60" and tab.address() == "/"
   expect asking(tab) == "GOLD, 26 coins" and drafted(tab) == "SAND"
   expect tab.stored(:local, "diary") == saved
 }
@@ -74,5 +79,97 @@ test "opening the link in another tab leaves this one at its market" {
   wait(1m)
   tab.key_down(each("ctrl", "shift"))
   tab.click("Go to today’s")
+  expect heading(tab) == "Night market no. 60 · Go to today’s"
+}
+
+test "a day that's left at the teapot can be finished the next day" {
+  set_time_limit(120s)
+  tab = open_before_midnight("/")
+  buy(tab, ["SEND FEND FOND"])
+  make_moves(tab, "BEAN")
+  (shown, saved) = (text_of(tab, "main"), tab.stored(:local, "diary"))
+  wait(1m)
+  tab.reload()
+  expect heading(tab) == "Night market no. 61 · Finish market no. 60"
+  expect asking(tab) == "GOLD, 26 coins"
+
+  tab.click("Finish market no. 60")
+  expect heading(tab) == "Night market no. 60 · Go to today’s" and text_of(tab, ".basket b") == "14"
+  expect asking(tab) == "BASH, 24 coins" and drafted(tab) == "BEAN"
+  expect tab.is_visible("Patience: 0 of 2 glasses of tea")
+  expect text_of(tab, "main") == shown and tab.stored(:local, "diary") == saved
+
+  buy(tab, ["BEAK BECK BACK", "BUNK BANK BACK RACK"])
+  buy(tab, ["WEAN WEAK PEAK PERK PORK", "FLED FEED FEND FIND walk"])
+  expect heading(tab) == "Night market no. 60 · Go to today’s"
+  expect text_of(tab, ".basket b") == "14 | 15 | 7 | 11 | 11"
+  expect text_of(tab, ".total") == "Total paid 58"
+  finished = tab.stored(:local, "diary")
+
+  tab.click("Go to today’s")
+  expect heading(tab) == "Night market no. 61" and text_of(tab, ".basket b") == ""
+  expect asking(tab) == "GOLD, 26 coins" and tab.is_disabled("Start over")
+  expect tab.stored(:local, "diary") == finished
+}
+
+test "starting over leaves a day unfinished" {
+  tab = open_before_midnight("/")
+  make_moves(tab, "BAND")
+  tab.click("Start over")
+  wait(1m)
+  tab.visit("/?market=61")
+  expect heading(tab) == "Night market no. 61 · Finish market no. 60"
+}
+
+// Saves a finished day, as another tab would.
+fn finish_elsewhere(tab: BrowserTab, market: MarketNumber) {
+  var finished = Day(market)
+  while finished.visit is not none { take_step(edit finished, :buy(0)) }
+  var saved = json.decode<Diary>(tab.stored(:local, "diary") else "")
+  saved.markets[market] = saved_visits(finished)
+  tab.store(:local, "diary", json.encode(saved))
+}
+
+test "today's market links to the latest unfinished day before it, at the receipt too" {
+  set_time_limit(120s)
+  tab = open_before_midnight("/?market=60")
+  wait(1m)
+  for market in [62, 59, 100_000] {
+    tab.visit("/?market={market}")
+    tab.click("Walk away")
+  }
+
+  tab.visit("/?market=8")
+  tab.click("Ask for a tip")
+  tab.visit("/")
+  expect heading(tab) == "Night market no. 61 · Finish market no. 59"
+  finish_elsewhere(tab, 61)
+  expect tab.is_visible("Receipt") and heading(tab) == "Night market no. 61 · Finish market no. 59"
+  finish_elsewhere(tab, 59)
+  expect heading(tab) == "Night market no. 61 · Finish market no. 8"
+  tab.click("Finish market no. 8")
+  expect text_of(tab, ".tip") == "Psst! Meet at BARD."
+  tab.visit("/?market=62")
+  expect heading(tab) == "Night market no. 62 · Go to today’s"
+}
+
+test "neither midnight nor a link undoes a save that this tab hasn't heard" {
+  tab = open_before_midnight("/")
+  make_moves(tab, "BAND")
+  newest = (tab.stored(:local, "diary") else "").replace(`"BAND"`, `"BAND","BARD"`)
+  tab.store(:local, "diary", newest, is_heard: false)
+  wait(1m)
+  tab.click("Go to today’s")
+  tab.click("Finish market no. 60")
+  expect tab.stored(:local, "diary") == newest
+}
+
+test "a double click on one link doesn't also follow the other" {
+  tab = open_before_midnight("/")
+  make_moves(tab, "BAND")
+  wait(1m)
+  tab.double_click("Go to today’s")
+  expect heading(tab) == "Night market no. 61 · Finish market no. 60"
+  tab.double_click("Finish market no. 60")
   expect heading(tab) == "Night market no. 60 · Go to today’s"
 }
