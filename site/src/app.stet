@@ -58,8 +58,11 @@ view Page() {
   </div>
 }
 
-// Each of these two links brings up the other in its place, so a double click would come right back.
+// Each of these two links brings up the other in its place, so a double click would come right
+// back.
 view LinkToToday() {
+  claim never uses Storage.set
+
   fn follow(event: PointerEvent) {
     if not is_first_click(event) { return event.prevent_default() }
 
@@ -74,6 +77,8 @@ view LinkToToday() {
 }
 
 view LinkToFinish(number: MarketNumber) {
+  claim never uses Storage.set
+
   <a href="?market={number}" on.click={if not is_first_click(event) { event.prevent_default() }}>
     "Finish market no. {number}"
   </a>

@@ -51,6 +51,7 @@ pub fn Diary.latest_unfinished(self, today: MarketNumber) -> MarketNumber? {
   claim if result is some(latest) {
     latest < today and @markets.get(latest) is some(visits) and is_unfinished(visits)
   }
+
   claim every number, visits in @markets {
     if 1 <= number < today and is_unfinished(visits) { result is some(latest) and number <= latest }
   }
@@ -69,6 +70,7 @@ fn is_unfinished(visits: [SavedVisit]) -> Bool {
   spec was_only_looked_at = every visit in visits {
     visit.moves.size == 0 and visit.tries == 1 and not visit.has_tip and not visit.is_paid
   }
+
   claim result == (not was_only_looked_at and visits.count(visit => visit.is_paid) < 5)
 
   visits.count(visit => visit.is_paid) < Stall.all.size and visits.any(visit => visit.is_begun())
@@ -80,7 +82,11 @@ pub fn saved_visits(day: Day) -> List<SavedVisit> {
   // Nobody is sent back to a receipt, and no shopping that was broken off is forgotten.
   claim if day.visit is none { not is_unfinished(result) }
   claim if day.visit is some(visit) {
-    is_unfinished(result) == (day.purchases.size > 0 or visit.haggle.rounds.size > 0 or visit.tries > 1 or visit.has_tip)
+    is_unfinished(result)
+      == (day.purchases.size > 0
+        or visit.haggle.rounds.size > 0
+        or visit.tries > 1
+        or visit.has_tip)
   }
 
   var saved = day.purchases.map(visit => saved_visit(visit, is_paid: true))

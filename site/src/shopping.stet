@@ -33,14 +33,19 @@ pub live preview = if @choice is some(choice) {
   none
 }
 
+// Opening a market saves nothing, so one that's only looked at stays out of the diary.
 task follow_address {
   restart on router.url
+
+  claim never uses Storage.set
 
   open_addressed_market()
 }
 
 // One long sleep until midnight would end late if the device slept too, or its clock was changed.
 task follow_calendar {
+  claim never uses Storage.set
+
   loop {
     await sleep(20s)
     @today = todays_market()
