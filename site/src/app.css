@@ -4,6 +4,7 @@ header { display: flex; flex-wrap: wrap; align-items: center; gap: 0.5rem 1.5rem
 hgroup { flex: 1 }
 h1 { margin: 0; font-size: min(4.6vw, 1.75rem); white-space: nowrap; color: var(--merchant) }
 hgroup p { margin: 0; font-size: 0.85rem; color: var(--moonlight) }
+hgroup a { white-space: nowrap }
 
 main { display: grid; grid-template-columns: minmax(0, 9fr) minmax(0, 5fr); gap: 1.25rem }
 
@@ -23,5 +24,11 @@ main { display: grid; grid-template-columns: minmax(0, 9fr) minmax(0, 5fr); gap:
 @media (max-width: 40rem) {
   .page { padding: 0.5rem }
   header { column-gap: 0.5rem }
-  hgroup a { white-space: nowrap }
+
+  /* The heading has a row to itself, so that a link in it doesn't wrap and push the moves down. */
+  hgroup { flex-basis: 100% }
+}
+
+@media (max-width: 23rem) {
+  header > :global(button svg) { display: none }
 }

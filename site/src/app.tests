@@ -1,4 +1,4 @@
-import test_tabs { css, open_tab, wait }
+import test_tabs { BrowserTab, css, open_tab, wait }
 import ./fixtures { best_moves }
 import ./playing { asking, buy, make_moves, open_market }
 
@@ -60,4 +60,32 @@ test "every screen fits a small phone, and so does the longest ladder" {
 test "random clicks, keys and reloads don't break the page" {
   set_time_limit(120s)
   open_tab("/?market={each(1, 8, 100)}").run_random_steps(150)
+}
+
+// Where Offer and Walk away were at 375 by 667, before the best price and the Finish link came.
+const top_of_moves = 623.2
+
+fn check_first_screen(tab: BrowserTab, best: Int) {
+  expect tab.is_visible(css(".aim")) and tab.texts(css(".aim")) == ["Best price: {best}"]
+  aim = tab.bounding_box(css(".aim"))
+  expect 0.0 <= aim.x
+    and aim.x + aim.width <= 375.0
+    and 0.0 <= aim.y
+    and aim.y + aim.height <= 667.0
+  top_of_page = tab.bounding_box(css(".page")).y
+  for button in ["Make an offer", "Walk away"] {
+    expect tab.bounding_box(button).y - top_of_page <= top_of_moves
+  }
+}
+
+test "a phone shows the best price on its first screen, with the moves no further down" {
+  set_time_limit(120s)
+  tab = open_market()
+  tab.resize(375, 667)
+  check_first_screen(tab, 11)
+  buy(tab, ["BAND BARD walk"])
+  check_first_screen(tab, 18)
+  tab.click("Go to today’s")
+  expect tab.is_visible("Finish market no. 8")
+  check_first_screen(tab, 14)
 }

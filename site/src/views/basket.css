@@ -17,7 +17,16 @@ b {
 }
 
 @media (max-width: 40rem) {
-  .basket { --icon-size: 1.6rem; order: 1; gap: 1.25rem; width: 100% }
+  .basket {
+    --icon-size: 1.6rem;
+    flex: 1;
+    justify-content: space-between;
+    gap: 0;
+    max-width: 16rem;
+    margin-right: auto;
+    padding-right: 0.4rem;
+  }
+
   li { padding: 0.25rem }
-  b { right: -0.8rem }
+  b { right: -0.5rem; z-index: 1; width: 1.2rem; line-height: 1.2rem }
 }

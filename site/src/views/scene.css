@@ -46,10 +46,9 @@ h2 { margin: 0; font: 700 0.72rem var(--font-sans); letter-spacing: 0.06em; text
 
 .speech p { min-height: 2.6em; margin: 0.3rem 0 0.5rem; font: italic 1rem / 1.3 var(--font-heading) }
 
-/* This is also the edge of the counter, which everything in the picture stands on. */
-.patience {
+/* The edge of the counter, which everything in the picture stands on. */
+.ledge {
   grid-column: 1 / -1;
-  margin: 0;
   padding: 0.3rem 46% 0.3rem 0;
   border-top: 4px solid #b57a45;
   font-size: 0.85rem;
@@ -58,15 +57,24 @@ h2 { margin: 0; font: 700 0.72rem var(--font-sans); letter-spacing: 0.06em; text
   background: #6f4023;
 }
 
+.ledge p { margin: 0 }
+.aim { display: none; white-space: nowrap; color: #a5e887 }
+
 .tea { fill: #e8832a; scale: 1 0; transition: scale 0.7s }
 .steam { fill: none; stroke: white; stroke-width: 2; stroke-linecap: round; opacity: 0; transition: opacity 0.7s }
 .full .tea { scale: 1 }
 .full .steam { opacity: 0.4 }
+
+/* Here the ladder, which also has the best price, is below the stall and not beside it. */
+@media (max-width: 62rem) {
+  .ledge { display: flex; justify-content: space-between; gap: 0.5rem; padding-inline: 1.25rem; text-align: left }
+  .aim { display: block }
+}
 
 @media (max-width: 40rem) {
   .scene { --stripe: 1.5rem }
   .speech { margin-inline: 0 0.4rem; padding: 0.5rem; font-size: min(1.2rem, 5vw) }
   .speech p { min-height: 3.9em; margin-block: 0.2rem; font-size: 0.78rem }
   h2 { font-size: 0.6rem; letter-spacing: 0 }
-  .patience { padding: 0.15rem 0.75rem; text-align: left }
+  .ledge { padding: 0.15rem 0.75rem; font-size: min(0.85rem, 3.8vw) }
 }

@@ -13,9 +13,10 @@ pub view Scene(visit: Visit) {
       <p>{remark(visit)}</p>
       <PricedWord word={visit.haggle.ask} prices={visit.haggle.prices}/>
     </div>
-    <p class="patience">
-      "Patience: {visit.haggle.patience} of {visit.opening.patience} glasses of tea"
-    </p>
+    <div class="ledge">
+      <p>"Patience: {visit.haggle.patience} of {visit.opening.patience} glasses of tea"</p>
+      <p class="aim">"Best price: {visit.best_price()}"</p>
+    </div>
   </section>
 }
 
