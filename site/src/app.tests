@@ -50,7 +50,7 @@ test "every screen fits a small phone, and so does the longest ladder" {
   }
 
   make_moves(tab, "HALT SALT SILT HILT HALT HAFT")
-  planks = tab.bounding_boxes(css(".plank rect"))
+  planks = tab.bounding_boxes(css(".plank > rect"))
   expect planks.size == 12
   for index in 1..planks.size { expect not planks[index].overlaps(planks[index - 1]) }
   tab.click(css(".deal .primary"))

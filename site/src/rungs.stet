@@ -5,8 +5,9 @@ import ./words { Word }
 pub type Side = merchant | shopper | both
 
 // `round` is when the word was named, counting from 1, or 0 for an opening word. `tea` is the
-// patience that was spent to get it named.
-pub data Rung { side: Side, word: Word, round: Size = 0, tea: Size = 0 }
+// patience that was spent to get it named, and `is_walked` says that the merchant named it because
+// the shopper walked away.
+pub data Rung { side: Side, word: Word, round: Size = 0, tea: Size = 0, is_walked: Bool = false }
 
 // The ladder from top to bottom, with none for each rung that nobody has reached yet.
 pub fn rungs_of(opening: Haggle, haggle: Haggle) -> List<Rung?> {
@@ -19,6 +20,7 @@ pub fn rungs_of(opening: Haggle, haggle: Haggle) -> List<Rung?> {
       word: ask.word,
       round: haggle.rounds.size,
       tea: ask.tea + offer.tea,
+      is_walked: ask.is_walked,
     })
   }
 
@@ -29,8 +31,9 @@ fn asks(opening: Haggle, haggle: Haggle) -> List<Rung> {
   var rungs: List<Rung> = [Rung { side: :merchant, word: opening.ask }]
   for index, round in haggle.rounds {
     word = round.answer else continue
-    tea = if round.move is :walk_away { round.cost } else { 0 }
-    rungs.push(Rung { side: :merchant, word, round: index + 1, tea })
+    is_walked = round.move is :walk_away
+    tea = if is_walked { round.cost } else { 0 }
+    rungs.push(Rung { side: :merchant, word, round: index + 1, tea, is_walked })
   }
 
   rungs

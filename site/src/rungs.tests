@@ -13,6 +13,11 @@ fn check_ladder(opening: Haggle, haggle: Haggle) {
   expect named.sum(rung => rung.tea) == opening.patience - haggle.patience
   expect named.map(rung => rung.round).max() == haggle.rounds.size
   expect ladder.size - named.size == if haggle.is_agreed() { 0 } else { haggle.gap - 1 }
+
+  walks = haggle.rounds.filter(round => round.move == :walk_away)
+  walked = named.filter(rung => rung.is_walked)
+  expect walked.map(rung => some(rung.word)) == walks.map(round => round.answer)
+  expect walked.all(rung => rung.side != :shopper and rung.tea > 0)
   for index in 1..ladder.size {
     if ladder[index - 1] is some(above) and ladder[index] is some(below) {
       expect is_step(above.word, below.word)

@@ -52,7 +52,8 @@ test "each stall's best haggle is shown at the end" {
   buy(tab, ["BAND BALD"])
   buy(tab, best_moves[1..])
   expect text_of(tab, ".best-moves") == "Moves: BAND, BARD, walk away."
-  expect tab.name_of(css(".ladder")) == "GOLD, BOLD, BALD, BARD, BAND, SAND"
+  expect tab.name_of(css(".ladder")) == "GOLD, BOLD, BALD, BARD (walked), BAND, SAND"
+  expect text_of(tab, ".both text") == "BARD | 11 | walked | 2 tea"
   tab.click(role(:tab, "Walnut lute"))
   expect tab.name_of(css(".ladder")) == "SILK, SINK, SANK, SAND, SAID, SLID, SLED, SEED, SPED, SPUD"
   expect text_of(tab, ".best") == "Best price: 13"

@@ -10,6 +10,9 @@ const margin = 56
 const half_rung = 60
 const coin_x = 42
 const widest_spacing = 100
+const note_gap = 4
+const tea_width = 52
+const walked_width = 62
 
 data Point { x: Int, y: Int }
 
@@ -66,13 +69,26 @@ view Plank(rung: Rung, price: Int, is_preview: Bool) {
     <text class="word" x="-17" y="6">{spell(rung.word)}</text>
     <circle cx={coin_x} r="13"/>
     <text class="price" x={coin_x} y="5">"{price}"</text>
-    if rung.tea > 0 {
-      // The note goes on whichever side has more room.
-      <text class="tea" x={if price < 20 { half_rung + 26 } else { -half_rung - 26 }} y="5">
-        "{rung.tea} tea"
-      </text>
-    }
+    if rung.tea > 0 { <Note rung={rung} price={price}/> }
   </g>
+}
+
+// A note is written on a tag, which hides any rope or green line behind it.
+view Note(rung: Rung, price: Int) {
+  length = tea_width + if rung.is_walked { walked_width } else { 0 }
+
+  <g class="note" transform="translate({start_of_note(price, length)})">
+    <rect y="-12" width={length} height="24" rx="7"/>
+    if rung.is_walked {
+      <text class="walked" x={walked_width / 2 + note_gap} y="5">"walked"</text>
+    }
+    <text class="tea" x={length - tea_width / 2} y="5">"{rung.tea} tea"</text>
+  </g>
+}
+
+// A note goes on whichever side of its rung has more room.
+fn start_of_note(price: Int, length: Int) -> Int {
+  if price < 20 { half_rung + note_gap } else { -half_rung - note_gap - length }
 }
 
 // The rungs that nobody has reached are spread evenly between the ask and the offer.
@@ -106,6 +122,9 @@ fn rope_through(points: [Point]) -> Text {
   path + " v24"
 }
 
-fn describe(rungs: [Rung?]) -> Text {
-  rungs.map(rung => rung.map(named => spell(named.word)) else "blank").join(", ")
+fn describe(rungs: [Rung?]) -> Text { rungs.map(describe_rung).join(", ") }
+
+fn describe_rung(rung: Rung?) -> Text {
+  named = rung else return "blank"
+  if named.is_walked { "{spell(named.word)} (walked)" } else { spell(named.word) }
 }
