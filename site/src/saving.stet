@@ -3,7 +3,7 @@
 import json { Json }
 import ./day { Day, Tries, Visit }
 import ./haggle { Move }
-import ./market { MarketNumber, Stall }
+import ./market { Market, MarketNumber, Stall }
 import ./words { read_word, spell }
 
 // A move is saved as the word that was offered, or as this.
@@ -48,6 +48,7 @@ pub fn Diary.record(
 // This goes by what was saved, and resumes nothing. Laying out each market would be slow, and a
 // finished day whose moves no longer fit would seem unfinished.
 pub fn Diary.latest_unfinished(self, today: MarketNumber) -> MarketNumber? {
+  claim never uses Market.new
   claim if result is some(latest) {
     latest < today and @markets.get(latest) is some(visits) and is_unfinished(visits)
   }
