@@ -12,8 +12,41 @@ const walked_away = "-"
 pub data SavedVisit { moves: List<Text>, tries: Tries, has_tip: Bool, is_paid: Bool }
 pub SavedVisit is Json
 
-pub data Diary { markets: Map<Int, List<SavedVisit>> = Map() }
+// `late` has the markets whose days were begun or finished too late. A diary from before the ledger
+// has none, so what's in it counts as done on each market's own date.
+pub data Diary { markets: Map<Int, List<SavedVisit>> = Map(), late: Set<Int> = Set() }
 pub Diary is Json
+
+// All that the diary says of one day.
+pub data Entry { visits: List<SavedVisit>, is_late: Bool }
+
+// The entry after a step that leaves the day with these visits. Each date has one market, so dates
+// are compared by their markets' numbers.
+pub fn Entry.after_step(
+  self,
+  visits: List<SavedVisit>,
+  market: MarketNumber,
+  today: MarketNumber,
+) -> Entry {
+  claim result.visits == visits
+  claim result.is_late
+    == (@is_late
+      or (today > market and is_begun(visits) and not is_begun(@visits))
+      or (today > market + 1 and is_finished(visits) and not is_finished(@visits)))
+
+  // Whatever the date, a finished day is settled. And nobody is late for shopping on the day, or
+  // early.
+  claim if is_finished(@visits) or today <= market { result.is_late == @is_late }
+
+  days_since = today - market
+  begins_late = days_since > 0 and is_begun(visits) and not is_begun(@visits)
+  ends_late = days_since > 1 and is_finished(visits) and not is_finished(@visits)
+  Entry { visits, is_late: @is_late or begins_late or ends_late }
+}
+
+pub fn Diary.entry_at(self, market: MarketNumber) -> Entry {
+  Entry { visits: @visits_to(market), is_late: @late.has(market) }
+}
 
 pub fn Diary.visits_to(self, market: MarketNumber) -> List<SavedVisit> {
   @markets.get(market) else []
@@ -30,18 +63,25 @@ pub fn Diary.record(
   edit self,
   market: MarketNumber,
   known: List<SavedVisit>,
-  visits: List<SavedVisit>,
+  entry: Entry,
 ) -> Bool {
   claim result == (not (old @markets).has(market) or (old @markets).get(market) == known)
-  claim if result { @markets.get(market) == visits } else { identical(self, old self) }
+  claim if result { @markets.get(market) == entry.visits } else { identical(self, old self) }
 
   // Nothing is erased that this tab hasn't seen, at this market or any other.
   claim every number, saved in old @markets {
     @markets.get(number) == saved or (number == market and saved == known)
   }
 
+  // No day stops being late, and no other becomes so.
+  claim every number: Int {
+    @late.has(number)
+      == ((old @late).has(number) or (result and number == market and entry.is_late))
+  }
+
   if @has_news(market, known) { return false }
-  @markets[market] = copy visits
+  @markets[market] = copy entry.visits
+  if entry.is_late { @late.add(market) }
   true
 }
 
@@ -74,14 +114,31 @@ fn is_unfinished(visits: [SavedVisit]) -> Bool {
 
   claim result == (not was_only_looked_at and visits.count(visit => visit.is_paid) < 5)
 
-  visits.count(visit => visit.is_paid) < Stall.all.size and visits.any(visit => visit.is_begun())
+  is_begun(visits) and not is_finished(visits)
 }
+
+pub fn is_begun(visits: [SavedVisit]) -> Bool {
+  claim result == any visit in visits {
+    visit.moves.size > 0 or visit.tries > 1 or visit.has_tip or visit.is_paid
+  }
+
+  visits.any(visit => visit.is_begun())
+}
+
+pub fn is_finished(visits: [SavedVisit]) -> Bool {
+  claim result == (visits.count(visit => visit.is_paid) >= 5)
+
+  count_bought(visits) >= Stall.all.size
+}
+
+pub fn count_bought(visits: [SavedVisit]) -> Int { visits.count(visit => visit.is_paid) }
 
 fn SavedVisit.is_begun(self) -> Bool { not @moves.is_empty() or @has_tip or @tries > 1 or @is_paid }
 
 pub fn saved_visits(day: Day) -> List<SavedVisit> {
   // Nobody is sent back to a receipt, and no shopping that was broken off is forgotten.
   claim if day.visit is none { not is_unfinished(result) }
+  claim is_finished(result) == (day.visit is none)
   claim if day.visit is some(visit) {
     is_unfinished(result)
       == (day.purchases.size > 0

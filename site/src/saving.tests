@@ -1,4 +1,4 @@
-import test_tabs { BrowserTab, css, open_tab }
+import test_tabs { BrowserTab, css, open_tab, wait }
 import ./drafts { choices_in }
 import ./fixtures { Step, Steps, best_moves, play_all, take_step }
 import ./playing { asking, buy, drafted, make_moves, open_market, pick, text_of }
@@ -227,4 +227,55 @@ test "a day that was saved as finished isn't unfinished, though its moves no lon
   diary.markets[331] = List.filled(5, paid_after(["BAND", "BARK"]))
   expect resume(331, diary.visits_to(331)).purchases.is_empty()
   expect diary.latest_unfinished(332) is none
+}
+
+test "a day is late unless it's begun by its own date, and finished by the next" {
+  (begun, middle, finished) = (each(7..=9), each(7, 20), each(7..=10))
+  var day = Day(8), entry = Entry { visits: [], is_late: false }
+  day.take_tip()
+  entry = entry.after_step(saved_visits(day), 8, begun)
+  for bought in 1..=5 {
+    visits = List.filled(bought, paid_after(["BAND"]))
+    entry = entry.after_step(visits, 8, if bought == 5 { finished } else { middle })
+  }
+
+  expect entry.is_late == (begun == 9 or finished == 10)
+}
+
+fn late_markets(tab: BrowserTab) -> List<Int> {
+  json.decode<Diary>(tab.stored(:local, "diary") else "").late.keys()
+}
+
+// A test's clock starts at 09:00 on the date of market 60.
+test "a day is begun at the moment of its first step, even just by midnight" with test_tabs {
+  tab = open_tab("/")
+  is_after_midnight = each(false, true)
+  wait(10s)
+  tab.reload()
+  wait(if is_after_midnight { 15h - 9s } else { 15h - 15s })
+  tab.click(each("Walk away", "Ask for a tip"))
+  expect late_markets(tab).has(60) == is_after_midnight
+}
+
+test "a beginning outlasts starting over, and a reload or a cleared diary" with test_tabs {
+  market = each(59, 60)
+  tab = open_tab("/?market={market}")
+  tab.click("Walk away")
+  tab.click("Start over")
+  wait(24h)
+  if each(true, false) { tab.reload() } else { tab.store(:local, "diary", none) }
+  tab.click("Walk away")
+  expect late_markets(tab).has(market) == (market == 59)
+}
+
+test "a step that's dropped doesn't make a day late" with test_tabs {
+  var elsewhere = Day(60)
+  elsewhere.take_tip()
+  tab = open_tab("/")
+  tab.store(:local, "diary", diary_text(elsewhere), is_heard: false)
+  wait(24h)
+  tab.click("Walk away")
+  expect tab.is_visible("Another tab got there first, so that step wasn’t taken.")
+  tab.click("Walk away")
+  expect tab.count(css(".glass.full")) == 2 and late_markets(tab).is_empty()
 }

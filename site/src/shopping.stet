@@ -8,13 +8,17 @@ import ./drafts { Draft, blank_draft, choices_in }
 import ./haggle { Move }
 import ./market { MarketNumber, market_on }
 import ./receipt { Receipt }
-import ./saving { Diary, resume, saved_visits }
+import ./saving { Diary, Entry, resume, saved_visits }
 import ./words { Letter, Position }
 
 live diary = storage.slot("diary", Diary {}, on.outside_change: catch_up())
 
 var today: MarketNumber = todays_market()
 pub var day: Day = day_at(addressed_market())
+
+// What this tab last read or saved of its day. If storage is cleared, this still knows whether the
+// day was begun in time.
+var entry: Entry = @diary.value.entry_at(@day.market.number)
 
 pub live is_today = @day.market.number == @today
 pub live market_to_finish = @diary.value.latest_unfinished(@today)
@@ -48,12 +52,14 @@ task follow_calendar {
 
   loop {
     await sleep(20s)
-    @today = todays_market()
+    read_calendar()
   }
 }
 
+fn read_calendar() { @today = todays_market() }
+
 pub fn open_addressed_market() {
-  @today = todays_market()
+  read_calendar()
   if addressed_market() != @day.market.number { load(day_at(addressed_market())) }
 }
 
@@ -111,13 +117,19 @@ fn begin_turn() {
 fn day_at(market: MarketNumber) -> Day { resume(market, @diary.value.visits_to(market)) }
 
 fn save() {
-  (market, visits) = (@day.market.number, saved_visits(@day))
+  // A step just after midnight can come before the calendar is next read.
+  read_calendar()
+  market = @day.market.number
+  next = @entry.after_step(saved_visits(@day), market, @today)
 
   // `value` is what this tab has heard of, and `change` is given what's really there.
   known = @diary.value.visits_to(market)
-  if @diary.change(it => it.record(market, known, visits)) { return }
-  load(day_at(market))
-  toasts.show("Another tab got there first, so that step wasn’t taken.")
+  if @diary.change(it => it.record(market, known, next)) {
+    @entry = next
+  } else {
+    load(day_at(market))
+    toasts.show("Another tab got there first, so that step wasn’t taken.")
+  }
 }
 
 // Follows what another tab has done at this market.
@@ -131,6 +143,7 @@ fn catch_up() {
 
 fn load(take resumed: Day) {
   @day = resumed
+  @entry = @diary.value.entry_at(@day.market.number)
   @draft = blank_draft(@choices)
 }
 
