@@ -65,3 +65,16 @@ pub const best_moves: List<Text> = [
   "SPED SEED SLED SLID SAID",
   "HALT walk walk HART DART",
 ]
+
+// The same for the markets from 27 February to 2 March 2027.
+pub fn best_moves_at(market: Int) -> List<Text> {
+  stalls = match market {
+    58 => "SEND FEND FOND; BUNK BANK walk; BUCK RUCK RICK RINK; DEAN MEAN MOAN walk; LEAN LOAN LOIN JOIN"
+    59 => "SANE SINE SIRE SORE; SODS SONS SINS; CLOY CLAY CLOY walk; MOBS BOBS BOWS SOWS; OAFS OAKS OARS WARS WARY"
+    60 => "SEND FEND FOND; BEAN BEAK BECK BACK; BUNK BANK BACK RACK; WEAN WEAK PEAK PERK PORK; FLED FEED FEND FIND walk"
+    61 => "BAND BEND walk; BUST BUNT HUNT; CLAD CLAM CLAP FLAP; SPED SEED FEED FEND FUND; TWIN THIN CHIN CHIC CHIT"
+    else => panic("that market's moves aren't written down")
+  }
+
+  stalls.split(';').list().map(moves => "{moves.trim()}")
+}

@@ -1,7 +1,9 @@
 // Steps and questions that the page tests share. They shop at market 8, whose prices are
 //
 //   A1 B8 C7 D1 E8 F7 G7 H4 I5 J3 K9 L9 M2 N8 O6 P9 Q5 R1 S6 T2 U3 V3 W4 X6 Y4 Z2
+import clock { FakeClock }
 import test_tabs { BrowserTab, css, open_tab }
+import ./fixtures { best_moves_at }
 
 pub fn open_market() -> BrowserTab { open_tab("/?market=8") }
 
@@ -41,4 +43,12 @@ pub fn buy(tab: BrowserTab, haggles: [Text]) {
     make_moves(tab, moves)
     tab.click(css(".deal .primary"))
   }
+}
+
+// Buys everything at its best price, at the market that's on the screen.
+pub fn finish(tab: BrowserTab, market: Int) { buy(tab, best_moves_at(market)) }
+
+// A clock that starts at 09:00 UTC on this market's date, where a test's own starts on market 60's.
+pub fn clock_at(market: Int) -> FakeClock {
+  FakeClock { ms: FakeClock().ms + (24h * (market - 60)).ms() }
 }

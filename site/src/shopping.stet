@@ -9,6 +9,7 @@ import ./haggle { Move }
 import ./market { MarketNumber, market_on }
 import ./receipt { Receipt }
 import ./saving { Diary, Entry, resume, saved_visits }
+import ./streaks { Streaks }
 import ./words { Letter, Position }
 
 live diary = storage.slot("diary", Diary {}, on.outside_change: catch_up())
@@ -22,6 +23,9 @@ var entry: Entry = @diary.value.entry_at(@day.market.number)
 
 pub live is_today = @day.market.number == @today
 pub live market_to_finish = @diary.value.latest_unfinished(@today)
+
+pub live streaks = Streaks(@diary.value, @today)
+pub live streak_line = if @is_today { @streaks.boast() } else { none }
 
 pub live receipt = Receipt(@day)
 pub live is_haggling = @day.visit is some(visit) and not visit.haggle.is_agreed()

@@ -12,7 +12,11 @@ import ./wares { WareIcon }
 pub view Closing(purchases: List<Visit>) {
   <main class="closing-time">
     <div class="stack">
-      <Slip receipt={shopping.receipt} prices={shopping.day.market.prices()}/>
+      <Slip
+        receipt={shopping.receipt}
+        prices={shopping.day.market.prices()}
+        streak={shopping.streak_line}
+      />
       <Onward/>
     </div>
     <BestHaggles purchases={purchases}/>

@@ -43,5 +43,11 @@ view Rules() {
       <b>"Aim for the best price, "</b>
       "the green line on the ladder. You can start over or ask for a tip, but the receipt will tell."
     </li>
+    <li>
+      <b>"Keep up a streak "</b>
+      "of days in a row that are on time. Begin each market by the end of its own date, with a move "
+      "or a tip, and pay for all five things by the end of the next. Miss one, and the streak starts "
+      "again. You can still play it from the ledger, where it’s marked late."
+    </li>
   </ol>
 }

@@ -20,7 +20,8 @@ action copy_result() {
   skip if running
 
   link = "{window.origin}{window.location.pathname}?market={shopping.receipt.market}"
-  if await Clipboard.write("{shopping.receipt.boast()}\n{link}") {
+  streak = shopping.streak_line.map(line => "{line}\n") else ""
+  if await Clipboard.write("{shopping.receipt.boast()}\n{streak}{link}") {
     toasts.show("Copied, with a link to this market.", kind: :success)
   } else {
     toasts.show("This browser wouldn’t copy it.", kind: :error)

@@ -22,6 +22,7 @@ ol { display: grid; gap: 0.7rem; margin: 0.7rem 0; padding: 0.8rem 0; border-blo
 small { display: block; font-size: 0.78rem; color: var(--faded-ink) }
 
 .total { font-size: 1.3rem; font-weight: 700 }
+.streak { margin-top: 0.7rem; padding-top: 0.8rem; border-top: 2px dashed #b9a488; font-size: 1.1rem; font-weight: 700 }
 .thanks { margin-top: 0.8rem }
 
 @media (prefers-reduced-motion: no-preference) {

@@ -4,7 +4,7 @@ import ../receipt { Line, Receipt }
 import ../words { Word, letters, spell }
 import ./deal { Stars }
 
-pub view Slip(receipt: Receipt, prices: Prices) {
+pub view Slip(receipt: Receipt, prices: Prices, streak: Text?) {
   <section class="slip" aria-label="Receipt" tabindex="-1" autofocus>
     <h2>"Receipt"</h2>
     <p>"Night market no. {receipt.market}"</p>
@@ -20,6 +20,7 @@ pub view Slip(receipt: Receipt, prices: Prices) {
       />
       <Amount label="Best possible" coins={receipt.best}/>
     </div>
+    if streak is some(line) { <p class="streak">{line}</p> }
     <p class="thanks">
       if receipt.paid == receipt.best {
         "Please never come back."
