@@ -4,6 +4,7 @@
 
 :root {
   --font-heading: "Iowan Old Style", "Palatino Linotype", Palatino, Georgia, "DejaVu Serif", serif;
+  --font-slip: ui-monospace, Menlo, Consolas, "Liberation Mono", monospace;
   --radius: 10px;
 
   --night: #171330;

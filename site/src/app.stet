@@ -1,17 +1,20 @@
+import icons { Icon }
 import site
 import widgets/shortcuts
 import widgets/toasts
+import ./bookkeeping
 import ./day { Day, Visit }
 import ./market { MarketNumber }
 import ./saving
 import ./shopping
 import ./views/basket { Basket }
-import ./views/clicks { is_first_click }
+import ./views/clicks { is_first_click, is_for_this_tab }
 import ./views/closing { Closing }
 import ./views/counter { Counter }
 import ./views/deal { Deal }
 import ./views/help { Help }
 import ./views/keys
+import ./views/ledger { Ledger }
 import ./views/scene { Scene }
 import ./views/standing { Standing }
 
@@ -29,7 +32,8 @@ view Page() {
   var listener = shortcuts.Listener()
 
   fn hear(event: KeyEvent) {
-    if event.repeat or not shopping.is_haggling { return }
+    // A dialog keeps its keys to itself only while something in it has the focus.
+    if event.repeat or bookkeeping.is_open or not shopping.is_haggling { return }
     if @listener.press(event, keys.commands) is some(chosen) { keys.perform(chosen) }
   }
 
@@ -47,6 +51,9 @@ view Page() {
         </p>
       </hgroup>
       <Basket/>
+      <button class="to-ledger" aria-haspopup="dialog" on.click={bookkeeping.open()}>
+        <Icon name={icons.calendar_days}/>"Ledger"
+      </button>
       <Help/>
     </header>
     if shopping.day.visit is some(visit) {
@@ -54,6 +61,7 @@ view Page() {
     } else {
       <Closing purchases={shopping.day.purchases}/>
     }
+    if bookkeeping.is_open { <Ledger/> }
     <toasts.ToastList/>
   </div>
 }
@@ -67,10 +75,8 @@ view LinkToToday() {
     if not is_first_click(event) { return event.prevent_default() }
 
     // After midnight, this tab may be at the plain address already, and then the link changes
-    // nothing by itself. A click with a key held down is for another tab, or a download.
-    if not (event.ctrl or event.meta or event.shift or event.alt) {
-      shopping.open_addressed_market()
-    }
+    // nothing by itself.
+    if is_for_this_tab(event) { shopping.open_addressed_market() }
   }
 
   <a href="./" on.click={follow(event)}>"Go to today’s"</a>

@@ -1,6 +1,6 @@
 import test_tabs { BrowserTab, css, open_tab, wait }
 import ./fixtures { best_moves }
-import ./playing { asking, buy, make_moves, open_market }
+import ./playing { asking, buy, clock_at, make_moves, open_market }
 
 with test_tabs
 
@@ -88,4 +88,30 @@ test "a phone shows the best price on its first screen, with the moves no furthe
   tab.click("Go to today’s")
   expect tab.is_visible("Finish market no. 8")
   check_first_screen(tab, 14)
+}
+
+test "nothing in the heading overlaps, at any width" with Clock = clock_at(2000) {
+  set_time_limit(120s)
+  tab = open_tab("/?market=1999")
+  tab.click("Walk away")
+  tab.visit(each("/", "/?market={Int.max_value()}"))
+
+  // These are on both sides of each width at which the layout changes.
+  for width in [320, 368, 369, 375, 640, 641, 660, 928, 929, 1280] {
+    tab.resize(width, 667)
+    expect not tab.overflows_horizontally(css("html, header, hgroup, h1, hgroup p"))
+    parts = tab.bounding_boxes(css("h1, hgroup p, .basket li, header button"))
+    expect parts.size == 9
+    for index, part in parts { expect not parts[..index].any(other => other.overlaps(part)) }
+  }
+}
+
+test "the longest link for years to come doesn't push a phone's moves down"
+    with Clock = clock_at(2000) {
+  tab = open_tab("/?market=1999")
+  tab.click("Walk away")
+  tab.resize(375, 667)
+  tab.visit("/")
+  expect tab.is_visible("Finish market no. 1999")
+  expect tab.bounding_box("Walk away").y - tab.bounding_box(css(".page")).y <= top_of_moves
 }

@@ -45,10 +45,15 @@ spec fn are_fresh(openings: [Haggle], prices: Prices) -> Bool {
 
 pub fn Market.prices(self) -> Prices { @openings[0].prices }
 
-// Market 1 was on the first day of 2027.
+// The date of market 1.
+const first_day = time.Date { year: 2027, month: 1, day: 1 }
+
 pub fn market_on(date: time.Date) -> MarketNumber {
-  first_day = time.Date { year: 2027, month: 1, day: 1 }
   max(date.day_number() - first_day.day_number(), 0) + 1
+}
+
+pub fn date_of(market: MarketNumber) -> time.Date {
+  first_day.plus_days(market - 1) else panic("that market is after the end of the calendar")
 }
 
 pub fn Market.new(number: MarketNumber) -> Market {

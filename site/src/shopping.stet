@@ -14,7 +14,7 @@ import ./words { Letter, Position }
 
 live diary = storage.slot("diary", Diary {}, on.outside_change: catch_up())
 
-var today: MarketNumber = todays_market()
+pub var today: MarketNumber = todays_market()
 pub var day: Day = day_at(addressed_market())
 
 // What this tab last read or saved of its day. If storage is cleared, this still knows whether the
@@ -24,7 +24,8 @@ var entry: Entry = @diary.value.entry_at(@day.market.number)
 pub live is_today = @day.market.number == @today
 pub live market_to_finish = @diary.value.latest_unfinished(@today)
 
-pub live streaks = Streaks(@diary.value, @today)
+pub live known_days = @diary.value
+pub live streaks = Streaks(@known_days, @today)
 pub live streak_line = if @is_today { @streaks.boast() } else { none }
 
 pub live receipt = Receipt(@day)
@@ -60,7 +61,7 @@ task follow_calendar {
   }
 }
 
-fn read_calendar() { @today = todays_market() }
+pub fn read_calendar() { @today = todays_market() }
 
 pub fn open_addressed_market() {
   read_calendar()

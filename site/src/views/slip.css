@@ -1,6 +1,6 @@
 .slip {
   padding: 1.6rem 1.4rem;
-  font: 0.9rem / 1.35 ui-monospace, Menlo, Consolas, "Liberation Mono", monospace;
+  font: 0.9rem / 1.35 var(--font-slip);
   color: var(--ink);
   background: var(--paper);
   outline: none;

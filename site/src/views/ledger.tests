@@ -1,0 +1,84 @@
+// A test's clock starts at 09:00 UTC on 1 March 2027, which is market 60.
+import test_tabs { BrowserTab, css, open_tab, wait }
+import ../playing { asking, clock_at, drafted, make_moves, pick, text_of }
+
+with test_tabs
+
+fn link_to(market: Int) -> Text { css(".ledger a[href$='?market={market}']") }
+
+fn month_shown(tab: BrowserTab) -> Text { text_of(tab, ".ledger h3") }
+
+fn first_week(tab: BrowserTab) -> Text { text_of(tab, ".ledger tbody tr:first-child td") }
+
+fn streaks(tab: BrowserTab) -> Text { text_of(tab, ".streaks dd") }
+
+test "the ledger opens at today's month, over a haggle that it leaves alone" {
+  tab = open_tab("/")
+  make_moves(tab, "BAND")
+  pick(tab, "BEND")
+  (shown, saved) = (tab.screen(), tab.stored(:local, "diary"))
+  tab.click("Ledger")
+  expect month_shown(tab) == "March 2027" and tab.is_disabled("Next month")
+  expect text_of(tab, ".ledger th") == "Mon | Tue | Wed | Thu | Fri | Sat | Sun"
+  expect first_week(tab) == "1 0 of 5 | 2 | 3 | 4 | 5 | 6 | 7"
+  expect tab.name_of(css("[aria-current=date]")) == "1 March, today, 0 of 5 bought"
+  expect tab.count(css(".ledger a")) == 1
+  expect text_of(tab, ".streaks div") == "Streak 0 days | Longest streak 0 days"
+  for key in ["-", "o", "backspace", "left", "escape"] { tab.press(key) }
+  expect asking(tab) == "BOLD, 26 coins" and drafted(tab) == "BEND"
+  expect tab.count(css(".glass.full")) == 3 and tab.screen() == shown
+
+  tab.click("Ledger")
+  for _ in 0..2 { tab.click("Previous month") }
+  expect month_shown(tab) == "January 2027" and tab.is_disabled("Previous month")
+  expect text_of(tab, ".ledger tr:first-child td:nth-child(5)") == "1"
+  tab.click("8 January")
+  expect tab.count(css("dialog")) == 0 and tab.is_visible("Night market no. 8")
+  expect asking(tab) == "GOLD, 23 coins" and tab.stored(:local, "diary") == saved
+
+  tab.click("Ledger")
+  tab.click(link_to(60))
+  expect asking(tab) == "BOLD, 26 coins" and drafted(tab) == "BAND"
+}
+
+test "the link to the market that's on the screen just closes the ledger" {
+  tab = open_tab(each("/", "/?market=60"))
+  pick(tab, "BAND")
+  tab.click("Ledger")
+  tab.click(each("1 March, today", "Close"))
+  expect tab.count(css("dialog")) == 0 and drafted(tab) == "BAND"
+  expect tab.stored_keys(:local).is_empty()
+}
+
+test "opening a date in another tab leaves the ledger open" {
+  tab = open_tab("/?market=8")
+  tab.click("Ledger")
+  tab.key_down("ctrl")
+  tab.click(link_to(60))
+  expect month_shown(tab) == "March 2027" and tab.address() == "/?market=8"
+}
+
+test "the ledger works from the keyboard, and keeps the focus at its first and last months" {
+  tab = open_tab("/")
+  tab.press_in("Ledger", "enter")
+  for key in ["tab", "tab", "enter", "enter", "enter", "-"] { tab.press(key) }
+  expect month_shown(tab) == "January 2027" and tab.is_focused("Previous month")
+  for key in ["tab", "enter", "enter", "enter"] { tab.press(key) }
+  expect month_shown(tab) == "March 2027" and tab.is_focused("Next month")
+  tab.press("escape")
+  expect tab.is_focused("Ledger") and tab.count(css(".glass.full")) == 3
+  for key in ["enter", "tab", "tab", "enter", "tab", "tab", "tab", "enter"] { tab.press(key) }
+  expect tab.count(css("dialog")) == 0 and tab.is_visible("Night market no. 33")
+  tab.press("-")
+  expect tab.count(css(".glass.full")) == 2
+}
+
+test "an open ledger can turn to a new month after midnight" with Clock = clock_at(59) {
+  tab = open_tab("/")
+  tab.click("Ledger")
+  wait(15h + 1m)
+  expect month_shown(tab) == "February 2027" and tab.count(css("[aria-current=date]")) == 0
+  tab.click("Next month")
+  tab.click("1 March, today")
+  expect text_of(tab, "hgroup p") == "Night market no. 60"
+}
