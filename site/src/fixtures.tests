@@ -2,6 +2,7 @@ import ./day { Day }
 import ./drafts { choices_in }
 import ./haggle { Haggle, Move }
 import ./prices { Prices }
+import ./saving { SavedVisit }
 import ./words { listed }
 
 // These are easy to work out by hand: A to I cost 1 to 9, and so do J to R, and S to Z cost 1 to 8.
@@ -77,4 +78,12 @@ pub fn best_moves_at(market: Int) -> List<Text> {
   }
 
   stalls.split(';').list().map(moves => "{moves.trim()}")
+}
+
+// What's saved after making each list of moves at a stall, and paying.
+pub fn saved_purchases(haggles: [Text]) -> List<SavedVisit> {
+  haggles.map(haggle => {
+    moves = haggle.words().list().map(move => move.replace("walk", "-"))
+    SavedVisit { moves, tries: 1, has_tip: false, is_paid: true }
+  })
 }

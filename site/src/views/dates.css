@@ -17,7 +17,12 @@ a .date { font-weight: 700 }
 
 .bought { font-size: 0.8rem; white-space: nowrap }
 
-.stamp { font: 0.72rem / 1.15 var(--font-sans); white-space: nowrap }
+.stars { font-size: 0.75rem; white-space: nowrap }
+.stars b { font-size: 1.25em }
+.stars i { font: 1.2em / 1 var(--font-sans); color: #a8660a }
+
+.stamp { font: 0.72rem / 1.2 var(--font-sans) }
+.flawless { padding-inline: 0.4em; border-radius: 0.25em; white-space: nowrap; color: var(--paper); background: #23664a }
 .late { font-style: italic; color: var(--red-ink) }
 
 @media (max-width: 34rem) {
@@ -26,4 +31,7 @@ a .date { font-weight: 700 }
   .date { font-size: 0.85rem }
   .bought { font-size: 0.72rem }
   .stamp { font-size: min(0.72rem, 3.1vw) }
+  .flawless { padding-inline: 1px }
+  .stars { font-size: min(0.72rem, 3vw) }
+  .stars i { font-size: 1em }
 }

@@ -3,6 +3,7 @@ import time
 import ../bookkeeping
 import ../calendar { Square, in_weeks }
 import ../market { Stall }
+import ../scores { Figures, stars_a_day }
 import ../shopping
 import ./clicks { is_for_this_tab }
 
@@ -42,7 +43,7 @@ view DateLink(square: Square) {
 
   <a
     href="?market={square.market}"
-    class.on-time={square.progress == :finished(false)}
+    class.on-time={square.progress is :finished(false, _)}
     aria-label={spoken(square, is_today)}
     aria-current={if is_today { "date" }}
     on.click={if is_for_this_tab(event) { bookkeeping.close() }}
@@ -51,16 +52,36 @@ view DateLink(square: Square) {
     if square.progress is :unfinished(bought) {
       <span class="bought">"{bought} of {Stall.all.size}"</span>
     }
-    if square.progress == :finished(true) { <span class="stamp late">"late"</span> }
+    if square.progress is :finished(is_late, figures) {
+      <Rating figures={figures}/>
+      if is_late { <span class="stamp late">"late"</span> }
+    }
   </a>
+}
+
+view Rating(figures: Figures) {
+  match figures {
+    :pending => <span>"…"</span>
+    :no_receipt => <span class="stamp">"no receipt"</span>
+    :scored(score) => {
+      <span class="stars"><i>"★"</i><b>"{score.stars}"</b>"/{stars_a_day}"</span>
+      if score.is_flawless { <span class="stamp flawless">"flawless"</span> }
+    }
+  }
 }
 
 fn spoken(square: Square, is_today: Bool) -> Text {
   var parts: List<Text> = ["{square.date.day} {time.month_names[square.date.month - 1]}"]
   if is_today { parts.push("today") }
   if square.progress is :unfinished(bought) { parts.push("{bought} of {Stall.all.size} bought") }
-  if square.progress is :finished(is_late) {
-    parts.push("finished")
+  if square.progress is :finished(is_late, figures) {
+    parts.push(match figures {
+      :pending => "finished"
+      :no_receipt => "finished, no receipt"
+      :scored(score) => "{score.stars} of {stars_a_day} stars"
+    })
+
+    if figures is :scored(score) and score.is_flawless { parts.push("flawless") }
     if is_late { parts.push("late") }
   }
 

@@ -40,6 +40,13 @@ dt { font: inherit; color: inherit }
 .streaks dd { font: 700 1.3rem / 1.2 var(--font-heading) }
 .streaks div:first-child dd { color: var(--red-ink) }
 
+.sums { display: grid; grid-template-columns: repeat(auto-fit, minmax(14rem, 1fr)); gap: 0.1rem 2rem; margin-top: 0.8rem; padding-inline: 0.4rem }
+.sums div, .sums dt { display: flex; flex: 1; align-items: baseline; gap: 0.4em }
+.sums dt::after { content: ""; flex: 1; border-bottom: 2px dotted #b9a488 }
+.sums dd { font-weight: 700 }
+
+small { display: block; margin-top: 0.4rem; font-size: 0.78rem; text-align: center; color: var(--faded-ink) }
+
 @media (max-width: 34rem) {
   .ledger { padding: 0.2rem 0.25rem 0.8rem; border-width: 0.35rem 0; border-radius: 0.5rem; background: var(--paper) }
 }

@@ -1,8 +1,9 @@
-// The ledger: the streaks, and a calendar of the shopper's days.
+// The ledger: the streaks, a calendar of the shopper's days, and the month's totals.
 import icons { Icon }
 import time
 import widgets/dialog
 import ../bookkeeping
+import ../calendar { Square, totals_of }
 import ../shopping
 import ./dates { Dates }
 
@@ -22,6 +23,7 @@ pub view Ledger() {
     </dl>
     <Months month={bookkeeping.month}/>
     <Dates squares={bookkeeping.squares}/>
+    <MonthTotals squares={bookkeeping.squares}/>
   </dialog.Dialog>
 }
 
@@ -50,4 +52,23 @@ view Months(month: time.YearMonth) {
       <Icon name={icons.chevron_right}/>
     </button>
   </div>
+}
+
+view MonthTotals(squares: List<Square>) {
+  totals = totals_of(squares)
+  lost = squares.count(square => square.figures() == :no_receipt)
+
+  <dl class="sums" aria-label="The month’s totals" aria-busy={totals is none}>
+    <Sum label="Days finished" figure="{squares.count(square => square.figures() is not none)}"/>
+    <Sum label="Stars" figure={totals.map(it => "{it.stars} of {it.most_stars}")}/>
+    <Sum label="Coins paid" figure={totals.map(it => "{it.paid}")}/>
+    <Sum label="Best possible" figure={totals.map(it => "{it.best}")}/>
+  </dl>
+  if lost > 0 {
+    <small>"Stars and coins leave out {lost.with_noun("day", "days")} with no receipt."</small>
+  }
+}
+
+view Sum(label: Str, figure: Text?) {
+  <div><dt>{label}</dt><dd>{figure else "…"}</dd></div>
 }

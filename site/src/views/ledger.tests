@@ -1,6 +1,7 @@
 // A test's clock starts at 09:00 UTC on 1 March 2027, which is market 60.
-import test_tabs { BrowserTab, css, open_tab, wait }
-import ../playing { asking, clock_at, drafted, make_moves, pick, text_of }
+import test_tabs { BrowserTab, becomes_true, css, open_tab, wait }
+import ../fixtures { best_moves_at }
+import ../playing { asking, buy, clock_at, drafted, finish, make_moves, pick, text_of }
 
 with test_tabs
 
@@ -11,6 +12,22 @@ fn month_shown(tab: BrowserTab) -> Text { text_of(tab, ".ledger h3") }
 fn first_week(tab: BrowserTab) -> Text { text_of(tab, ".ledger tbody tr:first-child td") }
 
 fn streaks(tab: BrowserTab) -> Text { text_of(tab, ".streaks dd") }
+
+fn wait_for_figures(tab: BrowserTab) {
+  expect becomes_true(5s, () => not tab.has_text(css(".ledger"), "…"))
+}
+
+// The days finished, their stars, the coins paid and the best possible.
+fn totals(tab: BrowserTab) -> Text {
+  wait_for_figures(tab)
+  text_of(tab, ".sums dd")
+}
+
+// What a market's date shows, under its number.
+fn marks(tab: BrowserTab, market: Int) -> Text {
+  wait_for_figures(tab)
+  text_of(tab, ".ledger a[href$='?market={market}'] > :not(.date)")
+}
 
 test "the ledger opens at today's month, over a haggle that it leaves alone" {
   tab = open_tab("/")
@@ -81,4 +98,48 @@ test "an open ledger can turn to a new month after midnight" with Clock = clock_
   tab.click("Next month")
   tab.click("1 March, today")
   expect text_of(tab, "hgroup p") == "Night market no. 60"
+}
+
+test "each day has its receipt's stars, and a late one counts in its month"
+    with Clock = clock_at(59) {
+  set_time_limit(120s)
+  tab = open_tab("/")
+  buy(tab, ["BAND BALD"])
+  buy(tab, best_moves_at(59)[1..])
+  wait(24h)
+  tab.visit("/")
+  finish(tab, 60)
+  expect tab.is_visible("Streak: 2 days")
+  tab.click("Ledger")
+  expect text_of(tab, ".sums div") == "Days finished 1 | Stars … | Coins paid … | Best possible …"
+  expect marks(tab, 60) == "★15/15 | flawless" and totals(tab) == "1 | 15 of 15 | 58 | 58"
+  expect tab.name_of(link_to(60)) == "1 March, today, 15 of 15 stars, flawless"
+  tab.click("Previous month")
+  expect marks(tab, 59) == "★13/15" and totals(tab) == "1 | 13 of 15 | 76 | 70"
+  tab.click("28 February, 13 of 15 stars")
+  expect text_of(tab, ".total") == "Total paid 76" and text_of(tab, ".streak") == ""
+
+  tab.click("Ledger")
+  tab.click("Previous month")
+  tab.click("27 February")
+  tab.click("Ask for a tip")
+  finish(tab, 58)
+  tab.click("Ledger")
+  tab.click("Previous month")
+  expect marks(tab, 58) == "★15/15 | late" and totals(tab) == "2 | 28 of 30 | 142 | 136"
+  expect tab.name_of(link_to(58)) == "27 February, 15 of 15 stars, late"
+  expect streaks(tab) == "2 days | 2 days"
+}
+
+test "a market that was played early counts for nothing until its date comes" {
+  set_time_limit(120s)
+  tab = open_tab("/")
+  finish(tab, 60)
+  tab.visit("/?market=61")
+  finish(tab, 61)
+  tab.click("Ledger")
+  expect totals(tab) == "1 | 15 of 15 | 58 | 58" and streaks(tab) == "1 day | 1 day"
+  expect first_week(tab).contains("| 2 | 3 |") and tab.count(link_to(61)) == 0
+  wait(24h)
+  expect totals(tab) == "2 | 30 of 30 | 125 | 125" and streaks(tab) == "2 days | 2 days"
 }
