@@ -1,6 +1,7 @@
 // A test's clock starts at 09:00 UTC on 1 March 2027, which is market 60.
-import test_tabs { BrowserTab, becomes_true, css, open_tab, wait }
-import ../fixtures { best_moves_at }
+import json
+import test_tabs { BrowserTab, becomes_true, css, open_blank_tab, open_tab, wait }
+import ../fixtures { best_moves_at, saved_purchases }
 import ../playing { asking, buy, clock_at, drafted, finish, make_moves, pick, text_of }
 
 with test_tabs
@@ -142,4 +143,134 @@ test "a market that was played early counts for nothing until its date comes" {
   expect first_week(tab).contains("| 2 | 3 |") and tab.count(link_to(61)) == 0
   wait(24h)
   expect totals(tab) == "2 | 30 of 30 | 125 | 125" and streaks(tab) == "2 days | 2 days"
+}
+
+// From 27 February, finishes each day's market but 1 March's, where it buys only the rug.
+fn shop_until_2_march() -> BrowserTab {
+  tab = open_tab("/")
+  for market in 58..=60 {
+    if market == 60 { buy(tab, best_moves_at(60)[..1]) } else { finish(tab, market) }
+    wait(24h)
+    tab.click("Go to today’s")
+  }
+
+  finish(tab, 61)
+  tab
+}
+
+test "a day that's finished on the next date joins two runs" with Clock = clock_at(58) {
+  set_time_limit(120s)
+  tab = shop_until_2_march()
+  tab.click("Ledger")
+  expect marks(tab, 60) == "1 of 5" and totals(tab) == "1 | 15 of 15 | 67 | 67"
+  expect streaks(tab) == "2 days | 2 days"
+  tab.click("Close")
+  tab.click("Finish market no. 60")
+  buy(tab, best_moves_at(60)[1..])
+  tab.click("Ledger")
+  expect marks(tab, 60) == "★15/15 | flawless" and totals(tab) == "2 | 30 of 30 | 125 | 125"
+  expect streaks(tab) == "4 days | 4 days"
+}
+
+test "a day is missed at its second midnight, and is then late" with Clock = clock_at(58) {
+  set_time_limit(120s)
+  tab = shop_until_2_march()
+  tab.click("Finish market no. 60")
+  buy(tab, best_moves_at(60)[1..4])
+  make_moves(tab, best_moves_at(60)[4])
+  tab.click("Ledger")
+  expect marks(tab, 60) == "4 of 5" and streaks(tab) == "2 days | 2 days"
+  wait(15h + 1m)
+  expect tab.name_of(css("a[aria-current=date]")) == "3 March, today"
+  expect streaks(tab) == "1 day | 2 days"
+  tab.click("Close")
+  tab.click("Pay 11 coins")
+  tab.click("Ledger")
+  expect marks(tab, 60) == "★15/15 | flawless | late" and streaks(tab) == "1 day | 2 days"
+}
+
+test "looking doesn't begin a day, but a move that's taken back does" with Clock = clock_at(59) {
+  set_time_limit(120s)
+  is_begun = each(false, true)
+  tab = open_tab("/")
+  finish(tab, 59)
+  wait(24h)
+  tab.visit("/?market=60")
+  if is_begun {
+    make_moves(tab, "BAND")
+    tab.click("Start over")
+  }
+
+  tab.click("Ledger")
+  wait(24h)
+  expect streaks(tab) == if is_begun { "1 day | 1 day" } else { "0 days | 1 day" }
+  tab.reload()
+  finish(tab, 60)
+  tab.click("Ledger")
+  expect marks(tab, 60) == if is_begun { "★15/15" } else { "★15/15 | flawless | late" }
+  expect streaks(tab) == if is_begun { "2 days | 2 days" } else { "0 days | 1 day" }
+}
+
+// A diary as the page wrote it before there was a ledger, with these purchases at these markets.
+fn old_diary(days: [(Int, List<Text>)]) -> Text {
+  saved = days.map(((market, haggles)) => "[{market},{json.encode(saved_purchases(haggles))}]")
+  "\{\"markets\":[{saved.join(",")}]\}"
+}
+
+test "old days count as done on their dates, and the ledger follows another tab"
+    with Clock = clock_at(61) {
+  set_time_limit(120s)
+  tab = open_blank_tab()
+  rug: List<Text> = ["SEND FEND FOND"]
+  tab.store(:local, "diary", old_diary([(59, best_moves_at(59)), (58, rug), (60, rug)]))
+  tab.visit("/")
+  tab.click("Ledger")
+  expect marks(tab, 60) == "1 of 5" and totals(tab) == "0 | 0 of 0 | 0 | 0"
+  tab.click("Previous month")
+  expect marks(tab, 59) == "★15/15 | flawless" and marks(tab, 58) == "1 of 5"
+  expect streaks(tab) == "1 day | 1 day"
+
+  for market in [60, 58] {
+    buy(open_tab("/?market={market}"), best_moves_at(market)[1..])
+  }
+
+  expect marks(tab, 58) == "★15/15 | flawless | late" and streaks(tab) == "2 days | 2 days"
+  tab.click("Next month")
+  expect marks(tab, 60) == "★15/15 | flawless"
+}
+
+test "a finished day whose moves no longer fit counts as saved, with no figures"
+    with Clock = clock_at(62) {
+  tab = open_tab("/")
+  saved = old_diary([(60, best_moves_at(60)), (61, best_moves_at(59))])
+  tab.store(:local, "diary", saved)
+  tab.click("Ledger")
+  expect marks(tab, 61) == "no receipt" and streaks(tab) == "2 days | 2 days"
+  expect totals(tab) == "2 | 15 of 15 | 58 | 58"
+  expect tab.is_visible("Stars and coins leave out 1 day with no receipt.")
+  tab.click("2 March, finished, no receipt")
+  expect tab.stored(:local, "diary") == saved
+}
+
+// It's 3 March. 1 March was begun in time, and its fifth thing is paid for only now.
+fn finish_too_late() -> BrowserTab {
+  tab = open_blank_tab()
+  tab.store(:local, "diary", old_diary([(60, best_moves_at(60)[..4])]))
+  wait(39h + 1m)
+  tab.visit("/?market=60")
+  buy(tab, best_moves_at(60)[4..])
+  tab
+}
+
+// A test can't set a page's clock back, so this takes the diary to where it's still 2 March.
+test "a late day is still late when the date goes back" {
+  set_time_limit(120s)
+  saved = finish_too_late().stored(:local, "diary")
+  tab = open_blank_tab(browser: "flown west")
+  tab.set_time_zone("America/New_York")
+  tab.store(:local, "diary", saved)
+  tab.visit("/")
+  tab.click("Ledger")
+  expect tab.is_visible("2 March, today") and marks(tab, 60) == "★15/15 | flawless | late"
+  expect streaks(tab) == "0 days | 0 days"
 }
