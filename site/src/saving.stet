@@ -17,6 +17,11 @@ pub SavedVisit is Json
 pub data Diary { markets: Map<Int, List<SavedVisit>> = Map(), late: Set<Int> = Set() }
 pub Diary is Json
 
+// A tab that has been open since before the ledger drops the diary's late marks whenever it saves.
+// It doesn't know of this copy.
+pub data LateMarkets { numbers: Set<Int> = Set() }
+pub LateMarkets is Json
+
 // All that the diary says of one day.
 pub data Entry { visits: List<SavedVisit>, is_late: Bool }
 
@@ -83,6 +88,20 @@ pub fn Diary.record(
   @markets[market] = copy entry.visits
   if entry.is_late { @late.add(market) }
   true
+}
+
+// The diary with what it may have lost put back: these late marks, and the day that a tab still has
+// open at this market, if storage was cleared under it.
+pub fn Diary.restored(self, late: Set<Int>, market: MarketNumber, open: Entry) -> Diary {
+  claim every number, visits in @markets {
+    result.markets.get(number) == visits
+      and result.late.has(number) == (@late.has(number) or late.has(number))
+  }
+
+  var whole = self
+  whole.late.add_all(late)
+  if not @markets.has(market) { _ = whole.record(market, [], open) }
+  whole
 }
 
 // This goes by what was saved, and resumes nothing. Laying out each market would be slow, and a

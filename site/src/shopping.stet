@@ -8,11 +8,12 @@ import ./drafts { Draft, blank_draft, choices_in }
 import ./haggle { Move }
 import ./market { MarketNumber, market_on }
 import ./receipt { Receipt }
-import ./saving { Diary, Entry, resume, saved_visits }
+import ./saving { Diary, Entry, LateMarkets, resume, saved_visits }
 import ./streaks { Streaks }
 import ./words { Letter, Position }
 
 live diary = storage.slot("diary", Diary {}, on.outside_change: catch_up())
+live late_markets = storage.slot("late", LateMarkets {})
 
 pub var today: MarketNumber = todays_market()
 pub var day: Day = day_at(addressed_market())
@@ -24,7 +25,7 @@ var entry: Entry = @diary.value.entry_at(@day.market.number)
 pub live is_today = @day.market.number == @today
 pub live market_to_finish = @diary.value.latest_unfinished(@today)
 
-pub live known_days = @diary.value
+pub live known_days = @diary.value.restored(@late_markets.value.numbers, @day.market.number, @entry)
 pub live streaks = Streaks(@known_days, @today)
 pub live streak_line = if @is_today { @streaks.boast() } else { none }
 
@@ -130,6 +131,7 @@ fn save() {
   // `value` is what this tab has heard of, and `change` is given what's really there.
   known = @diary.value.visits_to(market)
   if @diary.change(it => it.record(market, known, next)) {
+    if next.is_late { _ = @late_markets.change(it => it.numbers.add(market)) }
     @entry = next
   } else {
     load(day_at(market))

@@ -274,3 +274,26 @@ test "a late day is still late when the date goes back" {
   expect tab.is_visible("2 March, today") and marks(tab, 60) == "★15/15 | flawless | late"
   expect streaks(tab) == "0 days | 0 days"
 }
+
+test "a late day is still late after a tab from before the ledger has saved" {
+  tab = finish_too_late()
+  tab.store(:local, "diary", old_diary([(60, best_moves_at(60)), (61, best_moves_at(61))]))
+  tab.visit("/")
+  tab.click("Ledger")
+  expect marks(tab, 60) == "★15/15 | flawless | late" and streaks(tab) == "1 day | 1 day"
+}
+
+test "the ledger agrees with the receipt behind it, when storage is full or has been cleared" {
+  set_time_limit(120s)
+  is_full = each(true, false)
+  tab = open_tab("/?market=59")
+  tab.set_storage_full(is_full)
+  finish(tab, 59)
+  if not is_full {
+    for key in tab.stored_keys(:local) { tab.store(:local, key, none) }
+  }
+
+  tab.click("Ledger")
+  tab.click("Previous month")
+  expect marks(tab, 59) == "★15/15 | flawless | late" and totals(tab) == "1 | 15 of 15 | 70 | 70"
+}
