@@ -32,11 +32,14 @@ main { display: grid; grid-template-columns: minmax(0, 9fr) minmax(0, 5fr); gap:
 
 @media (max-width: 40rem) {
   .page { padding: 0.5rem }
+  header > :global(button) { padding-inline: 0.55rem }
 
   /* These leave room for a link under the title, which would push the moves down if it wrapped. */
-  hgroup p { font-size: 0.8rem }
-  .to-ledger { padding-inline: 0.55rem }
+  hgroup p { font-size: min(0.8rem, 3.6vw) }
   .to-ledger :global(svg) { display: none }
+
+  /* On a touch screen, a button is taller than the title and its link. */
+  .to-ledger { margin-block: -0.25rem }
 }
 
 @media (max-width: 23rem) {

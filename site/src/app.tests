@@ -1,4 +1,4 @@
-import test_tabs { BrowserTab, css, open_tab, wait }
+import test_tabs { BrowserTab, css, open_blank_tab, open_tab, wait }
 import ./fixtures { best_moves }
 import ./playing { asking, buy, clock_at, make_moves, open_market }
 
@@ -65,6 +65,9 @@ test "random clicks, keys and reloads don't break the page" {
 // Where Offer and Walk away were at 375 by 667, before the best price and the Finish link came.
 const top_of_moves = 623.2
 
+// Where they were on a touch screen, whose buttons are taller, before the ledger came.
+const top_of_moves_by_touch = 633.6
+
 fn check_first_screen(tab: BrowserTab, best: Int) {
   expect tab.is_visible(css(".aim")) and tab.texts(css(".aim")) == ["Best price: {best}"]
   aim = tab.bounding_box(css(".aim"))
@@ -108,10 +111,27 @@ test "nothing in the heading overlaps, at any width" with Clock = clock_at(2000)
 
 test "the longest link for years to come doesn't push a phone's moves down"
     with Clock = clock_at(2000) {
-  tab = open_tab("/?market=1999")
+  has_touch = each(false, true)
+  tab = open_blank_tab()
+  if has_touch { tab.add_touch_screen() }
+  tab.visit("/?market=1999")
   tab.click("Walk away")
   tab.resize(375, 667)
   tab.visit("/")
   expect tab.is_visible("Finish market no. 1999")
-  expect tab.bounding_box("Walk away").y - tab.bounding_box(css(".page")).y <= top_of_moves
+  top = tab.bounding_box("Walk away").y - tab.bounding_box(css(".page")).y
+  expect top <= if has_touch { top_of_moves_by_touch } else { top_of_moves }
+}
+
+test "no price on the shopping list overlaps the next thing" {
+  set_time_limit(120s)
+  tab = open_blank_tab()
+  if each(false, true) { tab.add_touch_screen() }
+  tab.visit("/?market=8")
+  buy(tab, best_moves[..1])
+  for width in [320, 369, 641] {
+    tab.resize(width, 667)
+    price = tab.bounding_box(css(".basket b"))
+    expect not price.overlaps(tab.bounding_box(css(".basket [aria-current]")))
+  }
 }

@@ -297,3 +297,16 @@ test "the ledger agrees with the receipt behind it, when storage is full or has 
   tab.click("Previous month")
   expect marks(tab, 59) == "★15/15 | flawless | late" and totals(tab) == "1 | 15 of 15 | 70 | 70"
 }
+
+test "a date's fullest marks fit its square on a small phone" {
+  set_time_limit(120s)
+  tab = finish_too_late()
+  tab.resize(320, 568)
+  tab.tap("Ledger")
+  expect marks(tab, 60) == "★15/15 | flawless | late"
+  expect not tab.overflows_horizontally(css(".ledger, .ledger td, .ledger a"))
+  book = tab.bounding_box(css(".ledger"))
+  expect book.x >= 0.0 and book.x + book.width <= 320.0 and book.y + book.height <= 568.0
+  tab.tap("3 March, today")
+  expect text_of(tab, "hgroup p") == "Night market no. 62"
+}
