@@ -17,21 +17,25 @@ var scores = Scores()
 pub live month = if @latest_month < @turned_to { @latest_month } else { @turned_to }
 pub live squares = squares_of(@month, shopping.known_days, @scores, shopping.today)
 
-live next_pending = @squares.first_where(square => square.figures() == :pending)?.market
+// A day takes about a tenth of a second to work out, so several cores share a month.
+const days_at_once = 4
+
+live pending = @squares.filter(square => square.figures() == :pending).map(square => square.market)
 
 task fill_in_figures {
-  run while @is_open and @next_pending is not none
+  run while @is_open and not @pending.is_empty()
 
   claim never uses Storage.set
 
-  while @next_pending is some(market) {
-    visits = shopping.known_days.visits_to(market)
-    if await worker.run(() => Reckoning(market, visits)) is some(reckoning) {
-      @scores.add(reckoning)
-    } else {
-      // A worker can't be loaded once the device is offline. The page draws between two days.
-      await sleep(20ms)
-      @scores.add(Reckoning(market, visits))
+  while not @pending.is_empty() {
+    markets = @pending[..min(@pending.size, days_at_once)]
+    days = markets.map(market => (market, shopping.known_days.visits_to(market)))
+    answers =
+      await all_of(days, ((market, visits)) => await worker.run(() => Reckoning(market, visits)))
+    for place, (market, visits) in days {
+      // A worker can't be loaded once the device is offline. The page then draws between two days.
+      if answers[place] is none { await sleep(20ms) }
+      @scores.add(answers[place] else Reckoning(market, visits))
     }
   }
 }
