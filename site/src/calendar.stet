@@ -48,6 +48,10 @@ pub fn squares_of(
   today: MarketNumber,
 ) -> List<Square> {
   claim never uses Market.new
+  claim every square in result {
+    square.market == market_on(square.date)
+      and square.progress == progress_at(diary, scores, square.market, today)
+  }
 
   month.first_day().through(month.last_day()).map(date => {
     market = market_on(date)

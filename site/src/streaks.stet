@@ -39,43 +39,66 @@ pub data Streaks { current: Size, longest: Size }
 
 pub fn Streaks.new(diary: Diary, today: MarketNumber) -> Streaks {
   claim never uses Market.new
-  claim any first in 1..=today + 1 { is_unbroken_run(diary, today, first, result.current) }
-  claim any first in 1..=today + 1 { is_run(diary, today, first, result.longest) }
-  claim every first in 1..=today {
-    every length in 0..=today {
-      (not is_unbroken_run(diary, today, first, length) or length <= result.current)
-        and (not is_run(diary, today, first, length) or length <= result.longest)
-    }
-  }
+  claim is_longest_run(outcomes_until(diary, today), today, result.longest)
+  claim is_streak(outcomes_until(diary, today), today, result.current)
 
+  days = outcomes_until(diary, today)
   var run: Size = 0, current: Size = 0, longest: Size = 0
-  for market in 1..=today {
-    match outcome(diary.entry_at(market), market, today) {
+  for place, day in days {
+    invariant run <= place and is_run(days, place - run, place)
+    invariant run == place or days[place - run - 1] != :on_time
+    invariant is_longest_run(days, place, longest)
+    invariant is_streak(days, place, current)
+
+    match day {
       :on_time => run += 1
       :open => run = 0
       :missed => (run, current) = (0, 0)
     }
 
     (current, longest) = (max(current, run), max(longest, run))
+    prove is_run(days, place + 1 - run, place + 1) and none_missed(days, place + 1 - run, place + 1)
   }
 
   Streaks { current, longest }
 }
 
-// These consecutive days have all come, and were all on time.
-spec fn is_run(diary: Diary, today: MarketNumber, first: Int, length: Int) -> Bool {
-  first + length <= today + 1 and every market in 1..=today {
-    if first <= market < first + length {
-      outcome(diary.entry_at(market), market, today) == :on_time
-    }
-  }
+// Each day's outcome, from the first market's to today's.
+fn outcomes_until(diary: Diary, today: MarketNumber) -> List<Outcome> {
+  claim result.size == today
+  claim every place, day in result { day == outcome(diary.entry_at(place + 1), place + 1, today) }
+
+  List.filled_by(today, place => outcome(diary.entry_at(place + 1), place + 1, today))
 }
 
-// A run that no missed day comes after.
-spec fn is_unbroken_run(diary: Diary, today: MarketNumber, first: Int, length: Int) -> Bool {
-  is_run(diary, today, first, length) and every market in 1..=today {
-    if market >= first { outcome(diary.entry_at(market), market, today) != :missed }
-  }
+// The first `count` days have a run of this length, and none that's longer.
+spec fn is_longest_run(days: [Outcome], count: Int, length: Int) -> Bool {
+  (any from in 0..=count - length { is_run(days, from, from + length) })
+    and every from in 0..count {
+      every to in from..=count {
+        if is_run(days, from, to) { to - from <= length }
+      }
+    }
+}
+
+// The same, of just the runs that no missed day comes after.
+spec fn is_streak(days: [Outcome], count: Int, length: Int) -> Bool {
+  (any from in 0..=count - length {
+    is_run(days, from, from + length) and none_missed(days, from, count)
+  })
+    and every from in 0..count {
+      every to in from..=count {
+        if is_run(days, from, to) and none_missed(days, from, count) { to - from <= length }
+      }
+    }
+}
+
+spec fn is_run(days: [Outcome], from: Int, to: Int) -> Bool {
+  every place in from..to { days.get(place) == :on_time }
+}
+
+spec fn none_missed(days: [Outcome], from: Int, to: Int) -> Bool {
+  every place in from..to { days.get(place) != :missed }
 }
 
 // The line for today's receipt. One day alone is nothing to boast of.
