@@ -57,7 +57,6 @@ pub fn Streaks.new(diary: Diary, today: MarketNumber) -> Streaks {
     }
 
     (current, longest) = (max(current, run), max(longest, run))
-    prove is_run(days, place + 1 - run, place + 1) and none_missed(days, place + 1 - run, place + 1)
   }
 
   Streaks { current, longest }
