@@ -35,6 +35,7 @@ test "keys do nothing behind the help" {
   tab = open_market()
   tab.click("How to haggle")
   expect tab.has_text(css("dialog"), "Patience is measured in tea.")
+  expect tab.has_text(css("dialog"), "Keep up a streak")
   for key in ["b", "-", "escape"] { tab.press(key) }
   expect tab.count(css("dialog")) == 0
   expect drafted(tab) == "SAND" and asking(tab) == "GOLD, 23 coins"

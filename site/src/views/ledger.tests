@@ -1,8 +1,10 @@
 // A test's clock starts at 09:00 UTC on 1 March 2027, which is market 60.
 import json
 import test_tabs { BrowserTab, becomes_true, css, open_blank_tab, open_tab, wait }
-import ../fixtures { best_moves_at, saved_purchases }
+import ../day { Day }
+import ../fixtures { best_moves_at, saved_purchases, take_step }
 import ../playing { asking, buy, clock_at, drafted, finish, make_moves, pick, text_of }
+import ../saving { Diary, saved_visits }
 
 with test_tabs
 
@@ -309,4 +311,29 @@ test "a date's fullest marks fit its square on a small phone" {
   expect book.x >= 0.0 and book.x + book.width <= 320.0 and book.y + book.height <= 568.0
   tab.tap("3 March, today")
   expect text_of(tab, "hgroup p") == "Night market no. 62"
+}
+
+test "a week of uneven days has just the stars and sums that their receipts show" {
+  set_time_limit(120s)
+  var diary = Diary {}
+  for market in 1..=7 {
+    var day = Day(market)
+    while day.visit is not none { take_step(edit day, :buy(u8(market))) }
+    diary.markets[market] = saved_visits(day)
+  }
+
+  (tab, other) = (open_tab("/"), open_blank_tab())
+  tab.store(:local, "diary", json.encode(diary))
+  tab.click("Ledger")
+  for _ in 0..2 { tab.click("Previous month") }
+  var stars = 0, paid = 0, best = 0
+  for market in 1..=7 {
+    other.visit("/?market={market}")
+    won = text_of(other, ".working").split_text("★").list().size - 1
+    expect marks(tab, market) == "★{won}/15"
+    coins = other.texts(css(".totals .amount > :last-child")).filter_map(text => text.to_int())
+    (stars, paid, best) = (stars + won, paid + coins[0], best + coins[3])
+  }
+
+  expect totals(tab) == "7 | {stars} of 105 | {paid} | {best}" and streaks(tab) == "0 days | 7 days"
 }
