@@ -14,6 +14,8 @@ pub type Visit {
   pub readonly tries: Tries = 1,
   // Whether the shopper has asked which word the best price is at.
   pub readonly has_tip: Bool = false,
+  // Whether this merchant has already forgiven a slip.
+  pub readonly has_taken_back: Bool = false,
 }
   claim @opening.rounds.is_empty() and @haggle.comes_from(@opening)
   // The best price can be had, nobody can pay less, and it's below the first ask.
@@ -30,6 +32,8 @@ fn Visit.new(stall: Stall, opening: Haggle) -> Visit {
 pub fn Visit.asking_price(self) -> Int { @opening.prices.of_word(@opening.ask) }
 
 pub fn Visit.best_price(self) -> Int { @best.prices.of_word(@best.ask) }
+
+pub fn Visit.can_take_back(self) -> Bool { not @has_taken_back and not @haggle.rounds.is_empty() }
 
 pub type Day {
   pub readonly market: Market,
@@ -107,6 +111,17 @@ pub fn Day.start_over(edit self) {
     // A saved day can hold any count, even the largest.
     if visit.tries < Int.max_value() { visit.tries += 1 }
   }
+}
+
+// Takes back the last move and its answer, once at each stall. Returns whether it did.
+pub fn Day.take_back(edit self) -> Bool {
+  if edit @visit is some(visit) and visit.can_take_back() {
+    visit.haggle = visit.haggle.before_last_move()
+    visit.has_taken_back = true
+    return true
+  }
+
+  false
 }
 
 pub fn Day.restore_tries(edit self, tries: Tries) {

@@ -166,6 +166,19 @@ pub fn Haggle.after(self, move: Move) -> Haggle? {
   next
 }
 
+// How things stood before the last move, which is found by making the others again.
+pub fn Haggle.before_last_move(self) -> Haggle {
+  require not @rounds.is_empty()
+
+  var earlier = Haggle.open(@prices, @start.ask, @start.offer, @start.patience)
+    else panic("this haggle was opened so")
+  for round in @rounds[..@rounds.size - 1] {
+    earlier.play(round.move) catch _ { panic("this move was allowed the first time") }
+  }
+
+  earlier
+}
+
 // The ladders to the shopper's word after this move, the gap that it leaves, and the tea it costs.
 fn Haggle.weigh(self, move: Move) -> (Ladders, Size, Size) {
   proved require @gap > 0 and if move is :offer(word) { is_step(@offer, word) }
