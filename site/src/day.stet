@@ -130,6 +130,13 @@ pub fn Day.restore_tries(edit self, tries: Tries) {
   if edit @visit is some(visit) { visit.tries = tries }
 }
 
+// Uses up this stall's take-back, for a saved day that had.
+pub fn Day.restore_take_back(edit self) {
+  claim if old @visit is some(before) { @visit == Visit { ..before, has_taken_back: true } }
+
+  if edit @visit is some(visit) { visit.has_taken_back = true }
+}
+
 pub fn Day.take_tip(edit self) {
   claim if old @visit is some(before) { @visit == Visit { ..before, has_tip: true } }
 

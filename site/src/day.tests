@@ -41,8 +41,9 @@ test "taking back leaves the haggle exactly as it was before any move" (
     take_step(edit day, step)
     if day.visit?.haggle.rounds.size != before.haggle.rounds.size + 1 { continue }
     var undone = copy day
-    expect undone.take_back()
-    expect undone.visit == Visit { ..before, has_taken_back: true }
+    expect undone.take_back() == not before.has_taken_back
+    expect undone.visit
+      == if before.has_taken_back { day.visit } else { Visit { ..before, has_taken_back: true } }
   }
 }
 

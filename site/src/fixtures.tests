@@ -24,7 +24,16 @@ pub fn play_all(edit day: Day, moves: Str) {
 }
 
 // Something that a shopper might do. Each number picks one of the offers that can be drafted.
-pub type Step = try_offer(u8) | walk | start_over | take_tip | pay | settle(u8) | buy(u8)
+pub type Step =
+  | try_offer(u8)
+  | walk
+  | start_over
+  | take_back
+  | take_tip
+  | pay
+  | settle(u8)
+  | buy(u8)
+
 pub type Steps = List<Step> where it.size <= 24
 
 pub fn take_step(edit day: Day, step: Step) {
@@ -32,6 +41,7 @@ pub fn take_step(edit day: Day, step: Step) {
     :try_offer(pick) => try_offer(edit day, pick)
     :walk => day.play(:walk_away) catch _ {}
     :start_over => day.start_over()
+    :take_back => _ = day.take_back()
     :take_tip => day.take_tip()
     :pay => day.pay()
     :settle(pick) => settle(edit day, pick)

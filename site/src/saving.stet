@@ -9,7 +9,15 @@ import ./words { read_word, spell }
 // A move is saved as the word that was offered, or as this.
 const walked_away = "-"
 
-pub data SavedVisit { moves: List<Text>, tries: Tries, has_tip: Bool, is_paid: Bool }
+// A move that was taken back isn't among the moves.
+pub data SavedVisit {
+  moves: List<Text>,
+  tries: Tries,
+  has_tip: Bool,
+  is_paid: Bool,
+  has_taken_back: Bool = false,
+}
+
 pub SavedVisit is Json
 
 // `late` has the markets whose days were begun or finished too late. A diary from before the ledger
@@ -128,7 +136,11 @@ pub fn Diary.latest_unfinished(self, today: MarketNumber) -> MarketNumber? {
 
 fn is_unfinished(visits: [SavedVisit]) -> Bool {
   spec was_only_looked_at = every visit in visits {
-    visit.moves.size == 0 and visit.tries == 1 and not visit.has_tip and not visit.is_paid
+    visit.moves.size == 0
+      and visit.tries == 1
+      and not visit.has_tip
+      and not visit.is_paid
+      and not visit.has_taken_back
   }
 
   claim result == (not was_only_looked_at and visits.count(visit => visit.is_paid) < 5)
@@ -138,7 +150,11 @@ fn is_unfinished(visits: [SavedVisit]) -> Bool {
 
 pub fn is_begun(visits: [SavedVisit]) -> Bool {
   claim result == any visit in visits {
-    visit.moves.size > 0 or visit.tries > 1 or visit.has_tip or visit.is_paid
+    visit.moves.size > 0
+      or visit.tries > 1
+      or visit.has_tip
+      or visit.is_paid
+      or visit.has_taken_back
   }
 
   visits.any(visit => visit.is_begun())
@@ -152,7 +168,9 @@ pub fn is_finished(visits: [SavedVisit]) -> Bool {
 
 pub fn count_bought(visits: [SavedVisit]) -> Int { visits.count(visit => visit.is_paid) }
 
-fn SavedVisit.is_begun(self) -> Bool { not @moves.is_empty() or @has_tip or @tries > 1 or @is_paid }
+fn SavedVisit.is_begun(self) -> Bool {
+  not @moves.is_empty() or @has_tip or @tries > 1 or @is_paid or @has_taken_back
+}
 
 pub fn saved_visits(day: Day) -> List<SavedVisit> {
   // Nobody is sent back to a receipt, and no shopping that was broken off is forgotten.
@@ -163,7 +181,8 @@ pub fn saved_visits(day: Day) -> List<SavedVisit> {
       == (day.purchases.size > 0
         or visit.haggle.rounds.size > 0
         or visit.tries > 1
-        or visit.has_tip)
+        or visit.has_tip
+        or visit.has_taken_back)
   }
 
   var saved = day.purchases.map(visit => saved_visit(visit, is_paid: true))
@@ -173,7 +192,13 @@ pub fn saved_visits(day: Day) -> List<SavedVisit> {
 
 fn saved_visit(visit: Visit, is_paid: Bool = false) -> SavedVisit {
   moves = visit.haggle.rounds.map(round => write_move(round.move))
-  SavedVisit { moves, tries: visit.tries, has_tip: visit.has_tip, is_paid }
+  SavedVisit {
+    moves,
+    tries: visit.tries,
+    has_tip: visit.has_tip,
+    is_paid,
+    has_taken_back: visit.has_taken_back,
+  }
 }
 
 // Goes as far as the saved moves are allowed.
@@ -183,6 +208,7 @@ pub fn resume(market: MarketNumber, visits: [SavedVisit]) -> Day {
     if day.purchases.size != place { break }
     day.restore_tries(visit.tries)
     if visit.has_tip { day.take_tip() }
+    if visit.has_taken_back { day.restore_take_back() }
     for text in visit.moves {
       move = read_move(text) else return day
       day.play(move) catch _ { return day }

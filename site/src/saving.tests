@@ -37,6 +37,13 @@ test "a finished day is resumed just as it was left" {
   expect reloaded(day) == day
 }
 
+test "a resumed day has a take-back at just the stalls where it wasn't used" {
+  var day = day_after([:walk, :take_back, :walk])
+  expect reloaded(day) == day and reloaded(day).visit?.can_take_back() == false
+  for step in [Step.buy(0), :walk] { take_step(edit day, step) }
+  expect reloaded(day) == day and reloaded(day).visit?.can_take_back() == true
+}
+
 fn started_over(tries: Tries) -> SavedVisit {
   var day = resume(8, [SavedVisit { moves: ["BAND"], tries, has_tip: false, is_paid: false }])
   day.start_over()
@@ -204,6 +211,7 @@ test "each kind of step leaves a day unfinished, until the last thing is paid fo
   expect is_unfinished(saved_visits(day_after([:walk])))
   expect is_unfinished(saved_visits(day_after([:take_tip])))
   expect is_unfinished(saved_visits(day_after([:walk, :start_over])))
+  expect is_unfinished(saved_visits(day_after([:walk, :take_back])))
   expect is_unfinished(saved_visits(day_after([:buy(0)])))
 
   var day = day_after([:buy(0), :buy(0), :buy(0), :buy(0), :settle(0)])
