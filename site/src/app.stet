@@ -25,8 +25,9 @@ const config = site.Config { base: "./" }
 claim before shopping.pay() { is_first_click returned true }
 claim never uses Day.pay except [shopping.pay, saving.resume]
 
-// The count of tries is set only from a saved day.
+// The count of tries is set only from a saved day, and so is a take-back that takes nothing back.
 claim never uses Day.restore_tries except [saving.resume]
+claim never uses Day.restore_take_back except [saving.resume]
 
 view Page() {
   var listener = shortcuts.Listener()

@@ -16,6 +16,11 @@ pub fn drafted(tab: BrowserTab) -> Text {
   tab.texts(css(".offer .tile")).map(tile => "{Char(tile[0])}").join("")
 }
 
+// Both words, and the glasses of tea that are left.
+pub fn standing(tab: BrowserTab) -> Text {
+  "{asking(tab)} against {drafted(tab)}, with {tab.count(css(".glass.full"))} tea"
+}
+
 // Clicks the tile and the letter that turn the shopper's word into this one.
 pub fn pick(tab: BrowserTab, word: Str) {
   for position, letter in drafted(tab).bytes {

@@ -150,8 +150,22 @@ test "any step in a tab that's behind leaves the saved day alone, and catches up
 
   // Every button at a stall takes a step, apart from the tiles and letters.
   buttons = tab.texts(css("main button:enabled:not(.plain)"))
-  tab.click(css("main button", text: buttons[each(0..4) % buttons.size]))
+  expect buttons.size <= 5
+  button = buttons.get(each(0..5)) else return
+  tab.click(css("main button", text: button))
   expect tab.stored(:local, "diary") == diary_text(newest)
+  expect text_of(tab, "main") == text_of(open_market(), "main")
+}
+
+test "a tab that hasn't heard of a take-back doesn't get a second" with test_tabs {
+  // The second of these has the same moves as the day that the tab knows.
+  newest = day_after(each([:walk, :walk, :take_back], [:walk, :walk, :take_back, :walk]))
+  tab = open_market()
+  make_moves(tab, "walk walk")
+  tab.store(:local, "diary", diary_text(newest), is_heard: false)
+  tab.click("Take back")
+  expect tab.is_visible("Another tab got there first, so that step wasn’t taken.")
+  expect tab.stored(:local, "diary") == diary_text(newest) and tab.is_disabled("Taken back")
   expect text_of(tab, "main") == text_of(open_market(), "main")
 }
 
@@ -274,6 +288,17 @@ test "a beginning outlasts starting over, and a reload or a cleared diary" with 
   if each(true, false) { tab.reload() } else { tab.store(:local, "diary", none) }
   tab.click("Walk away")
   expect late_markets(tab).has(market) == (market == 59)
+}
+
+test "a day whose only move was taken back was still begun in time" with test_tabs {
+  tab = open_tab("/")
+  tab.click("Walk away")
+  tab.click("Take back")
+  wait(24h)
+  tab.reload()
+  tab.click("Finish market no. 60")
+  tab.click("Walk away")
+  expect late_markets(tab).is_empty()
 }
 
 test "a step that's dropped doesn't make a day late" with test_tabs {

@@ -97,6 +97,12 @@ pub fn start_over() {
   begin_turn()
 }
 
+pub fn take_back() {
+  if not @day.take_back() { return }
+  save()
+  begin_turn()
+}
+
 pub fn take_tip() {
   @day.take_tip()
   save()

@@ -26,6 +26,15 @@ test "Haggle again ignores a second click" {
   expect asking(tab) == "GOLD, 23 coins"
 }
 
+test "Take back ignores a second click" {
+  tab = open_market()
+  make_moves(tab, "BAND")
+  second_click(tab, "Take back")
+  expect asking(tab) == "BOLD, 24 coins"
+  tab.click("Take back")
+  expect asking(tab) == "GOLD, 23 coins"
+}
+
 test "Another market ignores a second click" {
   set_time_limit(120s)
   tab = open_market()

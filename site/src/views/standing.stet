@@ -4,6 +4,7 @@ import ../day { Visit }
 import ../haggle { Haggle }
 import ../shopping
 import ../words { spell }
+import ./clicks { is_first_click }
 import ./ladder { Ladder }
 
 pub view Standing(visit: Visit) {
@@ -15,6 +16,13 @@ pub view Standing(visit: Visit) {
     <div class="row">
       <button disabled={visit.haggle.rounds.is_empty()} on.click={shopping.start_over()}>
         <Icon name={icons.rotate_ccw}/>"Start over"
+      </button>
+      <button
+        disabled={not visit.can_take_back()}
+        on.click={if is_first_click(event) { shopping.take_back() }}
+      >
+        <Icon name={icons.undo_2}/>
+        if visit.has_taken_back { "Taken back" } else { "Take back" }
       </button>
       <div class="end" role="status" tabindex="-1">
         if visit.has_tip {
