@@ -34,8 +34,9 @@ view Page() {
 
   fn hear(event: KeyEvent) {
     // A dialog keeps its keys to itself only while something in it has the focus.
-    if event.repeat or bookkeeping.is_open or not shopping.is_haggling { return }
-    if @listener.press(event, keys.commands) is some(chosen) { keys.perform(chosen) }
+    if event.repeat or bookkeeping.is_open or help.is_open { return }
+    commands = if shopping.is_haggling { keys.commands } else { [keys.take_back_command] }
+    if @listener.press(event, commands) is some(chosen) { keys.perform(chosen) }
   }
 
   <div class="page dark" on.keydown={hear(event)}>

@@ -3,9 +3,9 @@ import widgets/dialog
 import widgets/shortcuts
 import ./keys { named_commands }
 
-pub view Help() {
-  var is_open = false
+pub var is_open = false
 
+pub view Help() {
   <button on.click={@is_open = true}><Icon name={icons.scroll_text}/>"How to haggle"</button>
   if @is_open {
     <dialog.Dialog class="help" aria-label="How to haggle" on.close={@is_open = false}>
@@ -38,6 +38,12 @@ view Rules() {
     <li>
       <b>"Walk away "</b>
       "for one glass, and the merchant has to move while you stand still."
+    </li>
+    <li>
+      <b>"Take back one slip "</b>
+      "at each stall, until you pay. Take back, or Ctrl+Z (⌘Z on a Mac), undoes your last offer or "
+      "walk, with the merchant’s answer and any tea it cost. It isn’t a try, and the receipt won’t "
+      "tell. Starting over doesn’t give you another."
     </li>
     <li>
       <b>"Aim for the best price, "</b>

@@ -3,7 +3,10 @@ import widgets/shortcuts { Command }
 import ../shopping
 import ../words { Letter, alphabet, word_length }
 
-pub type Action = previous_tile | next_tile | clear_letter | walk_away | pick(Letter)
+pub type Action = previous_tile | next_tile | clear_letter | walk_away | take_back | pick(Letter)
+
+// This is the only one that also works at a deal.
+pub const take_back_command = Command { id: Action.take_back, label: "Take back", keys: "mod+z" }
 
 // These are the ones that the help lists.
 pub const named_commands: List<Command<Action>> = [
@@ -11,6 +14,7 @@ pub const named_commands: List<Command<Action>> = [
   Command { id: :next_tile, label: "Next tile", keys: "right" },
   Command { id: :clear_letter, label: "Put the letter back", keys: "backspace" },
   Command { id: :walk_away, label: "Walk away", keys: "-" },
+  take_back_command,
 ]
 
 pub const commands = named_commands + alphabet.flat_map(letter_commands)
@@ -31,6 +35,7 @@ pub fn perform(chosen: Action) {
     :next_tile => shopping.pick_position((position + 1) % word_length)
     :clear_letter => shopping.pick_position(position)
     :walk_away => shopping.walk_away()
+    :take_back => shopping.take_back()
     :pick(letter) => shopping.pick_letter(letter)
   }
 }
