@@ -30,6 +30,17 @@ pub Diary is Json
 pub data LateMarkets { numbers: Set<Int> = Set() }
 pub LateMarkets is Json
 
+// In the same way, a tab from before there were take-backs drops every `has_taken_back`. This copy
+// has each such visit's market, and its place in the day.
+pub data TakeBacks { visits: Set<(Int, Int)> = Set() }
+pub TakeBacks is Json
+
+pub fn TakeBacks.add(edit self, market: MarketNumber, visits: [SavedVisit]) {
+  for place, visit in visits {
+    if visit.has_taken_back { @visits.add((market, place)) }
+  }
+}
+
 // All that the diary says of one day.
 pub data Entry { visits: List<SavedVisit>, is_late: Bool }
 
@@ -96,6 +107,17 @@ pub fn Diary.record(
   @markets[market] = copy entry.visits
   if entry.is_late { @late.add(market) }
   true
+}
+
+pub fn Diary.with_take_backs(self, used: TakeBacks) -> Diary {
+  var whole = self
+  for (market, place) in used.visits {
+    if edit whole.markets.get(market) is some(visits) and 0 <= place < visits.size {
+      visits[place].has_taken_back = true
+    }
+  }
+
+  whole
 }
 
 // The diary with what it may have lost put back: these late marks, and the day that a tab still has

@@ -169,6 +169,59 @@ test "a tab that hasn't heard of a take-back doesn't get a second" with test_tab
   expect text_of(tab, "main") == text_of(open_market(), "main")
 }
 
+// The diary as a tab from before there were take-backs would save it.
+fn as_older_tab_saves(tab: BrowserTab) -> Text {
+  saved = tab.stored(:local, "diary") else ""
+  expect saved.contains(`,"has_taken_back":true`)
+  saved.replace(`,"has_taken_back":true`, "").replace(`,"has_taken_back":false`, "")
+}
+
+test "an older tab's save gives no second take-back, and takes none away" with test_tabs {
+  set_time_limit(120s)
+  tab = open_market()
+  make_moves(tab, "BAND walk")
+  tab.click("Take back")
+  tab.store(:local, "diary", as_older_tab_saves(tab).replace(`"BAND"`, `"BAND","BARD"`))
+  if each(false, true) { tab.reload() }
+  expect drafted(tab) == "BARD" and tab.is_disabled("Taken back")
+  buy(tab, ["walk"])
+  for market in [8, 9] {
+    tab.visit("/?market={market}")
+    tab.click("Walk away")
+    tab.store(:local, "diary", as_older_tab_saves(tab))
+    tab.reload()
+    tab.click("Take back")
+  }
+}
+
+test "an older tab's save at another market doesn't drop a draft" with test_tabs {
+  tab = open_market()
+  make_moves(tab, "BAND walk")
+  tab.click("Take back")
+  pick(tab, "BALD")
+  tab.store(:local, "diary", as_older_tab_saves(tab))
+  tab.click("Offer BALD")
+  expect tab.is_visible("Pay 19 coins") and tab.is_disabled("Taken back")
+}
+
+test "a take-back is still used after storage is cleared under its tab" with test_tabs {
+  tab = open_market()
+  tab.click("Walk away")
+  tab.click("Take back")
+  for key in tab.stored_keys(:local) { tab.store(:local, key, none) }
+  tab.click("Walk away")
+  tab.store(:local, "diary", as_older_tab_saves(tab))
+  tab.reload()
+  expect tab.is_disabled("Taken back")
+}
+
+test "the copy of the take-backs may name visits that the diary doesn't have" {
+  var diary = Diary {}
+  diary.markets[8] = [paid_after(["BAND"])]
+  visits = Set.of([(8, -1), (8, 1), (8, Int.max_value()), (9, 0)])
+  expect diary.with_take_backs(TakeBacks { visits }) == diary
+}
+
 test "a move at another market doesn't drop this one's first draft" with test_tabs {
   (tab, other) = (open_market(), open_tab("/?market=9"))
   pick(tab, "BAND")
@@ -294,8 +347,12 @@ test "a day whose only move was taken back was still begun in time" with test_ta
   tab = open_tab("/")
   tab.click("Walk away")
   tab.click("Take back")
+  if each(false, true) { tab.store(:local, "diary", as_older_tab_saves(tab)) }
   wait(24h)
   tab.reload()
+  tab.click("Ledger")
+  expect tab.is_visible("1 March, 0 of 5 bought")
+  tab.click("Close")
   tab.click("Finish market no. 60")
   tab.click("Walk away")
   expect late_markets(tab).is_empty()

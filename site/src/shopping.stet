@@ -8,24 +8,28 @@ import ./drafts { Draft, blank_draft, choices_in }
 import ./haggle { Move }
 import ./market { MarketNumber, market_on }
 import ./receipt { Receipt }
-import ./saving { Diary, Entry, LateMarkets, resume, saved_visits }
+import ./saving { Diary, Entry, LateMarkets, TakeBacks, resume, saved_visits }
 import ./streaks { Streaks }
 import ./words { Letter, Position }
 
 live diary = storage.slot("diary", Diary {}, on.outside_change: catch_up())
 live late_markets = storage.slot("late", LateMarkets {})
+live take_backs = storage.slot("taken_back", TakeBacks {}, on.outside_change: catch_up())
+
+// Days are read from this, and not from the diary itself, which may have lost its take-backs.
+live saved_days = @diary.value.with_take_backs(@take_backs.value)
 
 pub var today: MarketNumber = todays_market()
 pub var day: Day = day_at(addressed_market())
 
 // What this tab last read or saved of its day. If storage is cleared, this still knows whether the
 // day was begun in time.
-var entry: Entry = @diary.value.entry_at(@day.market.number)
+var entry: Entry = @saved_days.entry_at(@day.market.number)
 
 pub live is_today = @day.market.number == @today
-pub live market_to_finish = @diary.value.latest_unfinished(@today)
+pub live market_to_finish = @saved_days.latest_unfinished(@today)
 
-pub live known_days = @diary.value.restored(@late_markets.value.numbers, @day.market.number, @entry)
+pub live known_days = @saved_days.restored(@late_markets.value.numbers, @day.market.number, @entry)
 pub live streaks = Streaks(@known_days, @today)
 pub live streak_line = if @is_today { @streaks.boast() } else { none }
 
@@ -126,7 +130,7 @@ fn begin_turn() {
   if @is_haggling { Window.focus("position-{@draft.position}") }
 }
 
-fn day_at(market: MarketNumber) -> Day { resume(market, @diary.value.visits_to(market)) }
+fn day_at(market: MarketNumber) -> Day { resume(market, @saved_days.visits_to(market)) }
 
 fn save() {
   // A step just after midnight can come before the calendar is next read.
@@ -138,6 +142,10 @@ fn save() {
   known = @diary.value.visits_to(market)
   if @diary.change(it => it.record(market, known, next)) {
     if next.is_late { _ = @late_markets.change(it => it.numbers.add(market)) }
+    if next.visits.any(visit => visit.has_taken_back) {
+      @take_backs.change(it => it.add(market, next.visits))
+    }
+
     @entry = next
   } else {
     load(day_at(market))
@@ -147,7 +155,7 @@ fn save() {
 
 // Follows what another tab has done at this market.
 fn catch_up() {
-  if not @diary.value.has_news(@day.market.number, saved_visits(@day)) { return }
+  if not @saved_days.has_news(@day.market.number, saved_visits(@day)) { return }
 
   // Saved moves that no longer fit can come to the same day, and then the draft should stay.
   resumed = day_at(@day.market.number)
@@ -156,7 +164,7 @@ fn catch_up() {
 
 fn load(take resumed: Day) {
   @day = resumed
-  @entry = @diary.value.entry_at(@day.market.number)
+  @entry = @saved_days.entry_at(@day.market.number)
   @draft = blank_draft(@choices)
 }
 
