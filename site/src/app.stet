@@ -35,7 +35,7 @@ view Page() {
   fn hear(event: KeyEvent) {
     // A dialog keeps its keys to itself only while something in it has the focus.
     if event.repeat or bookkeeping.is_open or help.is_open { return }
-    commands = if shopping.is_haggling { keys.commands } else { [keys.take_back_command] }
+    commands = if shopping.is_haggling { keys.commands } else { keys.commands_at_a_deal }
     if @listener.press(event, commands) is some(chosen) { keys.perform(chosen) }
   }
 

@@ -58,13 +58,34 @@ pub type Day {
     @market == old @market and @purchases.starts_with(old @purchases)
   }
   claim every method except [pay] { @purchases == old @purchases }
+  // A stall's take-back is never given again, and nothing else uses it up.
+  claim every method except [pay] {
+    if is_forgiven(old @visit) { is_forgiven(@visit) }
+  }
+  claim every method except [pay, take_back, restore_take_back] {
+    is_forgiven(@visit) == is_forgiven(old @visit)
+  }
+  // Short of starting over, a visit loses one round at most, and only by using its take-back.
+  claim every method except [pay, start_over] {
+    if old @visit is some(before) and @visit is some(after) {
+      after.haggle.rounds.starts_with(before.haggle.rounds)
+        or (not before.has_taken_back
+          and after.has_taken_back
+          and after.haggle.rounds.size == before.haggle.rounds.size - 1)
+    }
+  }
+
+spec fn is_forgiven(visit: Visit?) -> Bool { visit?.has_taken_back == true }
 
 spec fn is_at(market: Market, visit: Visit) -> Bool {
   visit.opening == market.openings[Int(visit.stall)] and visit.haggle.prices == market.prices()
 }
 
 spec fn is_untouched(visit: Visit) -> Bool {
-  visit.haggle == visit.opening and visit.tries == 1 and not visit.has_tip
+  visit.haggle == visit.opening
+    and visit.tries == 1
+    and not visit.has_tip
+    and not visit.has_taken_back
 }
 
 pub fn Day.new(number: MarketNumber) -> Day {
@@ -92,6 +113,11 @@ pub fn Day.play(edit self, move: Move) fails Refusal {
       and (after.tries, after.has_tip) == (before.tries, before.has_tip)
   }
 
+  // Whatever the move, taking it back would give exactly the haggle that it was made in.
+  claim if succeeds and old @visit is some(before) {
+    @visit is some(after) and after.haggle.before_last_move() == before.haggle
+  }
+
   if edit @visit is some(visit) { visit.haggle.play(move) } else { fail Refusal.already_agreed }
 }
 
@@ -115,6 +141,15 @@ pub fn Day.start_over(edit self) {
 
 // Takes back the last move and its answer, once at each stall. Returns whether it did.
 pub fn Day.take_back(edit self) -> Bool {
+  claim result
+    == (old @visit is some(before) and before.haggle.rounds.size > 0 and not before.has_taken_back)
+  claim if not result { identical(self, old self) }
+
+  // It isn't a try, and it leaves the tip alone.
+  claim if result and old @visit is some(before) {
+    @visit == Visit { ..before, haggle: before.haggle.before_last_move(), has_taken_back: true }
+  }
+
   if edit @visit is some(visit) and visit.can_take_back() {
     visit.haggle = visit.haggle.before_last_move()
     visit.has_taken_back = true

@@ -3,7 +3,10 @@ import ./distances { distance, is_nearer, ladders_measure_distance }
 import ./ladders { Ladders, is_ladder, ladder_from, no_ladder_is_shorter }
 import ./merchant { concession, is_concession }
 import ./prices { Prices }
-import ./rules { is_allowed, keeps_the_rules, offer_after, replay, standing_after, tea_for }
+import ./rules {
+  every_beginning_keeps_the_rules, is_allowed, keeps_the_rules, offer_after, replay, standing_after,
+  tea_for,
+}
 import ./words { Word, is_step }
 
 // What an offer does to the ladder, and how much of the merchant's patience that takes. Without
@@ -38,6 +41,9 @@ pub type Haggle {
   to_offer: Ladders,
 }
   claim @to_offer.goal == @offer and @to_offer.steps_from(@ask) == @gap
+  // These two let a haggle be played again from its start, with just the same outcome.
+  claim @to_offer == Ladders.to(@offer)
+  claim distance(@start.ask, @start.offer) is not none
   // The rounds are a whole and true record: each kept the rules, and they lead from the start to
   // here.
   claim replay(@prices, @start, @rounds)
@@ -168,12 +174,20 @@ pub fn Haggle.after(self, move: Move) -> Haggle? {
 
 // How things stood before the last move, which is found by making the others again.
 pub fn Haggle.before_last_move(self) -> Haggle {
-  require not @rounds.is_empty()
+  proved require not @rounds.is_empty()
+  claim never panics
+  claim result.comes_from(self) and result.rounds == @rounds[..@rounds.size - 1]
 
   var earlier = Haggle.open(@prices, @start.ask, @start.offer, @start.patience)
     else panic("this haggle was opened so")
-  for round in @rounds[..@rounds.size - 1] {
+  for count, round in @rounds[..@rounds.size - 1] {
+    invariant earlier.comes_from(self) and earlier.rounds == @rounds[..count]
+
+    proof every_beginning_keeps_the_rules(@prices, @start, @rounds, count + 1)
+    prove @rounds[..count + 1][..count] == @rounds[..count]
+    prove keeps_the_rules(@prices, earlier.standing(), round)
     earlier.play(round.move) catch _ { panic("this move was allowed the first time") }
+    prove earlier.rounds.last() == round
   }
 
   earlier

@@ -55,6 +55,20 @@ pub spec fn replay(prices: Prices, start: Standing, rounds: [Round]) -> Standing
   if keeps_the_rules(prices, before, round) { standing_after(before, round) } else { none }
 }
 
+pub proof fn every_beginning_keeps_the_rules(
+  prices: Prices,
+  start: Standing,
+  rounds: [Round],
+  count: Size,
+) {
+  require replay(prices, start, rounds) is not none and count <= rounds.size
+  claim replay(prices, start, rounds[..count]) is not none
+
+  if count < rounds.size {
+    every_beginning_keeps_the_rules(prices, start, rounds[..rounds.size - 1], count)
+  }
+}
+
 pub spec fn have_the_same_moves(rounds: [Round], others: [Round]) -> Bool {
   rounds.size == others.size and every i, round in rounds { round.move == others[i].move }
 }

@@ -207,6 +207,9 @@ pub fn saved_visits(day: Day) -> List<SavedVisit> {
         or visit.has_taken_back)
   }
 
+  // The open stall's take-back is saved as used just when it is.
+  claim if day.visit is some(visit) { result.last()?.has_taken_back == visit.has_taken_back }
+
   var saved = day.purchases.map(visit => saved_visit(visit, is_paid: true))
   if day.visit is some(visit) { saved.push(saved_visit(visit)) }
   saved

@@ -11,11 +11,15 @@ pub view Help() {
     <dialog.Dialog class="help" aria-label="How to haggle" on.close={@is_open = false}>
       <h2 tabindex="-1" autofocus>"How to haggle"</h2>
       <Rules/>
-      <p>"With a keyboard, type a letter and press Enter to offer it."</p>
-      <shortcuts.Sheet commands={named_commands}/>
+      <Keyboard/>
       <button class="primary" on.click={@is_open = false}>"Let’s haggle"</button>
     </dialog.Dialog>
   }
+}
+
+view Keyboard() {
+  <p>"With a keyboard, type a letter and press Enter to offer it."</p>
+  <shortcuts.Sheet commands={named_commands}/>
 }
 
 view Rules() {

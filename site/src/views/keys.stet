@@ -5,19 +5,17 @@ import ../words { Letter, alphabet, word_length }
 
 pub type Action = previous_tile | next_tile | clear_letter | walk_away | take_back | pick(Letter)
 
-// This is the only one that also works at a deal.
-pub const take_back_command = Command { id: Action.take_back, label: "Take back", keys: "mod+z" }
-
 // These are the ones that the help lists.
 pub const named_commands: List<Command<Action>> = [
   Command { id: :previous_tile, label: "Previous tile", keys: "left" },
   Command { id: :next_tile, label: "Next tile", keys: "right" },
   Command { id: :clear_letter, label: "Put the letter back", keys: "backspace" },
   Command { id: :walk_away, label: "Walk away", keys: "-" },
-  take_back_command,
+  Command { id: :take_back, label: "Take back", keys: "mod+z" },
 ]
 
 pub const commands = named_commands + alphabet.flat_map(letter_commands)
+pub const commands_at_a_deal = named_commands.filter(command => command.id == :take_back)
 
 fn letter_commands(letter: Letter) -> List<Command<Action>> {
   name = "{Char(letter)}"
