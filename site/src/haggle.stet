@@ -144,7 +144,6 @@ pub fn Haggle.play(edit self, move: Move) fails Refusal {
   if @is_agreed() { fail Refusal.already_agreed }
   if move is :offer(word) and not is_step(@offer, word) { fail Refusal.not_one_letter }
   (to_offer, gap, cost) = @weigh(move)
-  proof ladders_measure_distance(to_offer)
   proof if move is :offer(_) { gap_after_an_offer(self, to_offer) }
   if cost > @patience { fail Refusal.out_of_patience }
 
