@@ -33,3 +33,39 @@ Each of these was seen at market 8. README.md names the first three.
 4. **A damaged diary empties the ledger without a word.** Finish the day, cut the end off the saved
    "diary" by hand, and reload. No day is shown, and both streaks are 0. The next step copies the old
    text to "diary.unread", which the page never offers back.
+
+## 8 January 2027, again, at d98bfc9
+
+**No bug found.** This looked where the review above didn't. The built page was tried in Chromium
+only, and touch, locales, time zones and keyboard layouts were emulated.
+
+- 880 random steps in two tabs while the date moved on, and sometimes back, across the ends of months
+  and of a year. They finished 47 days, 19 of them late. At 110 looks, a separate model agreed on the
+  calendar, the totals, both streaks and the heading's link. No streak was longer than 3.
+- The first three years' markets, and 900 of those that "Another market" picks from. Each opened, in
+  54 ms at most. Market numbers up to 2^63 − 1 were played, saved and reloaded.
+- Nine locales, some with other calendars or digits. A time zone that changes under an open tab,
+  clocks that change at midnight, and the zones at UTC+14 and UTC−12.
+- Storage that's blocked, or fills up mid-day and is then freed. A tab that's frozen while another
+  plays. A worker that's missing, or is answered with HTML. The site in a subfolder, with its links.
+- Single and double clicks and taps outside either dialog, and double ones on what closes it. None
+  reached the haggle. The letters stay put between two taps, at 16 widths.
+- Enter held down, `-` with Ctrl, Alt or ⌘ and from other layouts, and typing ahead on a processor
+  slowed 20 times. Pictures of a phone on its side, forced colors and large type.
+
+### For the owner to decide
+
+Each of these was seen at market 8. README.md names none of them.
+
+1. **A browser that's killed can lose a finished day.** Play the whole day at a step every two
+   seconds, kill the browser five seconds after the receipt, and open it again. It's back at the
+   rug's deal, and the ledger has "0 of 5" and a streak of 0, with no warning. Killed after 15
+   seconds, or quit in the usual way, it kept the day. Stet's guide to storage says that a killed
+   browser can undo a minute of saves.
+2. **A stalled download holds up the ledger's figures.** Finish the day, have the server take the
+   request for the worker's script and not answer, and open the ledger. The stars and coins still
+   read "…" two minutes later, though it was closed and opened twice. When the request fails at once,
+   they're there in 0.4 s. The streaks are right meanwhile.
+3. **After storage is cleared, a new tab's first move replaces an open tab's day.** Buy four things,
+   and clear the site's storage. The tab keeps them, as README.md says. Before its next step, open
+   a second tab and offer BAND. The first tab goes back to the rug, with nothing bought.
