@@ -2,7 +2,7 @@
 //
 //   A1 B8 C7 D1 E8 F7 G7 H4 I5 J3 K9 L9 M2 N8 O6 P9 Q5 R1 S6 T2 U3 V3 W4 X6 Y4 Z2
 import clock { FakeClock }
-import test_tabs { BrowserTab, css, open_tab }
+import test_tabs { BrowserTab, css, open_tab, wait }
 import ./fixtures { best_moves_at }
 
 pub fn open_market() -> BrowserTab { open_tab("/?market=8") }
@@ -56,4 +56,19 @@ pub fn finish(tab: BrowserTab, market: Int) { buy(tab, best_moves_at(market)) }
 // A clock that starts at 09:00 UTC on this market's date, where a test's own starts on market 60's.
 pub fn clock_at(market: Int) -> FakeClock {
   FakeClock { ms: FakeClock().ms + (24h * (market - 60)).ms() }
+}
+
+pub type LocalTexts = List<(Text, Text)>
+
+pub fn local_texts(tab: BrowserTab) -> LocalTexts {
+  tab.stored_keys(:local).map(key => (key, tab.stored(:local, key) else ""))
+}
+
+// A browser that's killed opens again with its files, but with the texts of some earlier moment.
+pub fn kill_and_reopen(tab: BrowserTab, on_disk: LocalTexts) {
+  wait(1s)
+  for key in tab.stored_keys(:local) { tab.store(:local, key, none, is_heard: false) }
+  for (key, text) in on_disk { tab.store(:local, key, text, is_heard: false) }
+  tab.reload()
+  wait(2s)
 }

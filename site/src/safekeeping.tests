@@ -1,0 +1,61 @@
+import json
+import test_tabs { BrowserTab, becomes_true, css, open_blank_tab, open_tab, wait }
+import ./fixtures { best_moves, saved_purchases }
+import ./playing {
+  buy, clock_at, kill_and_reopen, local_texts, make_moves, open_market, standing, text_of,
+}
+
+with test_tabs
+
+// What the ledger says of a date in January, and its streak.
+fn in_ledger(tab: BrowserTab, market: Int) -> Text {
+  tab.click("Ledger")
+  expect becomes_true(5s, () => not tab.has_text(css(".ledger"), "…"))
+  date = tab.name_of(css(".ledger a[href$='?market={market}']"))
+  streak = tab.texts(css(".streaks dd"))[0]
+  tab.click("Close")
+  "{date}; {streak}"
+}
+
+test "a finished day outlasts a killed browser" with Clock = clock_at(8) {
+  set_time_limit(120s)
+  tab = open_market()
+  make_moves(tab, best_moves[0])
+  on_disk = local_texts(tab)
+  tab.click("Pay 11 coins")
+  buy(tab, best_moves[1..])
+  kill_and_reopen(tab, on_disk)
+  expect text_of(tab, ".total") == "Total paid 57"
+  expect in_ledger(tab, 8) == "8 January, today, 15 of 15 stars, flawless; 1 day"
+}
+
+test "a late mark and a used take-back outlast a killed browser" with Clock = clock_at(12) {
+  set_time_limit(120s)
+  tab = open_market()
+  buy(tab, best_moves[..1])
+  make_moves(tab, "walk RUGS")
+  tab.click("Take back")
+  kill_and_reopen(tab, [])
+  expect text_of(tab, ".basket b") == "11" and tab.is_disabled("Taken back")
+  expect standing(tab) == "PUNY, 24 coins against RAGS, with 1 tea"
+  buy(tab, ["RUGS RUNS"])
+  buy(tab, best_moves[2..])
+  expect in_ledger(tab, 8) == "8 January, 15 of 15 stars, flawless, late; 0 days"
+}
+
+// The best day at market 8, as the release before there was a backup saved it.
+fn best_diary() -> Text {
+  "\{\"markets\":[[8,{json.encode(saved_purchases(best_moves))}]],\"late\":[]\}"
+}
+
+test "a day from the last release and a new one both outlast a killed browser"
+    with Clock = clock_at(9) {
+  tab = open_blank_tab()
+  tab.store(:local, "diary", best_diary())
+  tab.visit("/")
+  tab.click("Walk away")
+  kill_and_reopen(tab, [("diary", best_diary())])
+  expect tab.name_of(css(".ladder")).contains("walked") and tab.count(css(".glass.full")) == 2
+  expect in_ledger(tab, 8) == "8 January, 15 of 15 stars, flawless; 1 day"
+  expect in_ledger(tab, 9) == "9 January, today, 0 of 5 bought; 1 day"
+}
