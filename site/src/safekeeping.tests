@@ -59,3 +59,48 @@ test "a day from the last release and a new one both outlast a killed browser"
   expect in_ledger(tab, 8) == "8 January, 15 of 15 stars, flawless; 1 day"
   expect in_ledger(tab, 9) == "9 January, today, 0 of 5 bought; 1 day"
 }
+
+// All that the page and the ledger show of market 8.
+fn whole_day(tab: BrowserTab) -> Text { "{text_of(tab, ".basket, main")} {in_ledger(tab, 8)}" }
+
+// These take every kind of step, and some that leave fewer moves than there were.
+const presses: List<Text> = [
+  "Walk away",
+  "Ask for a tip",
+  "Start over",
+  "Walk away",
+  "Take back",
+  "Walk away",
+  "Walk away",
+  "Walk away",
+  "BAND",
+  "Pay",
+  "Walk away",
+]
+
+fn press(tab: BrowserTab, step: Str) {
+  match step {
+    "Pay" => tab.click(css(".deal .primary"))
+    "BAND" => make_moves(tab, step)
+    else => tab.click(step)
+  }
+}
+
+type PressCount = Int where 0 <= it <= presses.size
+
+test "whichever saves a kill undoes, the day comes back as it was" (
+  one: PressCount,
+  other: PressCount,
+  is_late: Bool,
+) with Clock = clock_at(8) {
+  set_time_limit(120s)
+  (flushed, made) = (min(one, other), max(one, other))
+  if is_late { wait(24h) }
+  tab = open_market()
+  for step in presses[..flushed] { press(tab, step) }
+  on_disk = local_texts(tab)
+  for step in presses[flushed..made] { press(tab, step) }
+  (shown, saved) = (whole_day(tab), tab.stored(:local, "diary"))
+  kill_and_reopen(tab, on_disk)
+  expect whole_day(tab) == shown and tab.stored(:local, "diary") == saved
+}
