@@ -5,6 +5,7 @@ import widgets/toasts
 import ./bookkeeping
 import ./day { Day, Visit }
 import ./market { MarketNumber }
+import ./safekeeping
 import ./saving
 import ./shopping
 import ./views/basket { Basket }

@@ -72,3 +72,8 @@ pub fn kill_and_reopen(tab: BrowserTab, on_disk: LocalTexts) {
   tab.reload()
   wait(2s)
 }
+
+pub fn clear_storage(tab: BrowserTab, is_heard: Bool = true) {
+  tab.store_file("backup", none)
+  for key in tab.stored_keys(:local) { tab.store(:local, key, none, is_heard) }
+}

@@ -1,8 +1,8 @@
-import json
 import test_tabs { BrowserTab, becomes_true, css, open_blank_tab, open_tab, wait }
 import ./fixtures { best_moves, saved_purchases }
 import ./playing {
-  buy, clock_at, kill_and_reopen, local_texts, make_moves, open_market, standing, text_of,
+  buy, clear_storage, clock_at, kill_and_reopen, local_texts, make_moves, open_market, standing,
+  text_of,
 }
 
 with test_tabs
@@ -103,4 +103,36 @@ test "whichever saves a kill undoes, the day comes back as it was" (
   (shown, saved) = (whole_day(tab), tab.stored(:local, "diary"))
   kill_and_reopen(tab, on_disk)
   expect whole_day(tab) == shown and tab.stored(:local, "diary") == saved
+}
+
+test "a step that's taken before the day comes back loses nothing, and doesn't make it late"
+    with Clock = clock_at(8) {
+  set_time_limit(120s)
+  tab = open_market()
+  buy(tab, best_moves[..1])
+  backed_up = tab.stored_file("backup")?.body else []
+  shown = text_of(tab, "main")
+  wait(24h)
+
+  // The backup is put out of reach until the step has been saved.
+  tab.store_file("backup", none)
+  kill_and_reopen(tab, [])
+  if each(false, true) { tab.click("Walk away") } else { buy(tab, ["BAND BOND"]) }
+  tab.store_file("backup", backed_up)
+  tab.reload()
+  expect text_of(tab, "main") == shown and text_of(tab, ".basket b") == "11"
+  buy(tab, best_moves[1..])
+  expect in_ledger(tab, 8) == "8 January, 15 of 15 stars, flawless; 1 day"
+}
+
+test "days that are cleared don't come back" with Clock = clock_at(8) {
+  tab = open_market()
+  buy(tab, best_moves[..1])
+  tab.visit("/?market=9")
+  clear_storage(tab, is_heard: each(true, false))
+  if each(true, false) { tab.click("Walk away") }
+  kill_and_reopen(tab, [])
+  tab.visit("/")
+  expect standing(tab) == "GOLD, 23 coins against SAND, with 3 tea"
+  expect in_ledger(tab, 8) == "8 January, today; 0 days"
 }

@@ -35,7 +35,7 @@ pub LateMarkets is Json
 pub data TakeBacks { visits: Set<(Int, Int)> = Set() }
 pub TakeBacks is Json
 
-pub fn TakeBacks.add(edit self, market: MarketNumber, visits: [SavedVisit]) {
+pub fn TakeBacks.add(edit self, market: Int, visits: [SavedVisit]) {
   for place, visit in visits {
     if visit.has_taken_back { @visits.add((market, place)) }
   }
@@ -109,6 +109,20 @@ pub fn Diary.record(
   true
 }
 
+// Puts a day in place of another that began separately. The other's late mark goes with it.
+pub fn Diary.put(edit self, market: Int, entry: Entry) {
+  claim @markets.get(market) == entry.visits and @late.has(market) == entry.is_late
+  claim every number: Int {
+    if number != market {
+      @markets.get(number) == (old @markets).get(number)
+        and @late.has(number) == (old @late).has(number)
+    }
+  }
+
+  @markets[market] = copy entry.visits
+  if entry.is_late { @late.add(market) } else { @late.swap_remove(market) }
+}
+
 pub fn Diary.with_take_backs(self, used: TakeBacks) -> Diary {
   var whole = self
   for (market, place) in used.visits {
@@ -120,16 +134,24 @@ pub fn Diary.with_take_backs(self, used: TakeBacks) -> Diary {
   whole
 }
 
-// The diary with what it may have lost put back: these late marks, and the day that a tab still has
-// open at this market, if storage was cleared under it.
-pub fn Diary.restored(self, late: Set<Int>, market: MarketNumber, open: Entry) -> Diary {
-  claim every number, visits in @markets {
-    result.markets.get(number) == visits
-      and result.late.has(number) == (@late.has(number) or late.has(number))
+pub fn Diary.with_late_marks(self, late: Set<Int>) -> Diary {
+  claim result.markets == @markets
+  claim every number: Int {
+    result.late.has(number) == (@late.has(number) or late.has(number))
   }
 
   var whole = self
   whole.late.add_all(late)
+  whole
+}
+
+// The diary with the day that a tab still has open at this market, if storage was cleared under it.
+pub fn Diary.with_open_day(self, market: MarketNumber, open: Entry) -> Diary {
+  claim every number, visits in @markets {
+    result.markets.get(number) == visits and result.late.has(number) == @late.has(number)
+  }
+
+  var whole = self
   if not @markets.has(market) { _ = whole.record(market, [], open) }
   whole
 }
@@ -189,6 +211,13 @@ pub fn is_finished(visits: [SavedVisit]) -> Bool {
 }
 
 pub fn count_bought(visits: [SavedVisit]) -> Int { visits.count(visit => visit.is_paid) }
+
+// This counts what would be on the screen, since a saved purchase may no longer fit. That means
+// laying out the market, which is skipped where the other day has all of our purchases.
+pub fn has_more_bought(market: MarketNumber, ours: [SavedVisit], theirs: [SavedVisit]) -> Bool {
+  not theirs.starts_with(ours.filter(visit => visit.is_paid))
+    and resume(market, ours).purchases.size > resume(market, theirs).purchases.size
+}
 
 fn SavedVisit.is_begun(self) -> Bool {
   not @moves.is_empty() or @has_tip or @tries > 1 or @is_paid or @has_taken_back

@@ -3,6 +3,7 @@ import locale
 import router
 import storage
 import widgets/toasts
+import ./backup { Backup }
 import ./day { Day }
 import ./drafts { Draft, blank_draft, choices_in }
 import ./haggle { Move }
@@ -16,8 +17,9 @@ live diary = storage.slot("diary", Diary {}, on.outside_change: catch_up())
 live late_markets = storage.slot("late", LateMarkets {})
 live take_backs = storage.slot("taken_back", TakeBacks {}, on.outside_change: catch_up())
 
-// Days are read from this, and not from the diary itself, which may have lost its take-backs.
-live saved_days = @diary.value.with_take_backs(@take_backs.value)
+// Days are read from this, and not from the diary itself, which may have lost its marks.
+pub live saved_days =
+  @diary.value.with_take_backs(@take_backs.value).with_late_marks(@late_markets.value.numbers)
 
 pub var today: MarketNumber = todays_market()
 pub var day: Day = day_at(addressed_market())
@@ -29,7 +31,7 @@ var entry: Entry = @saved_days.entry_at(@day.market.number)
 pub live is_today = @day.market.number == @today
 pub live market_to_finish = @saved_days.latest_unfinished(@today)
 
-pub live known_days = @saved_days.restored(@late_markets.value.numbers, @day.market.number, @entry)
+pub live known_days = @saved_days.with_open_day(@day.market.number, @entry)
 pub live streaks = Streaks(@known_days, @today)
 pub live streak_line = if @is_today { @streaks.boast() } else { none }
 
@@ -153,9 +155,38 @@ fn save() {
   }
 }
 
-// Follows what another tab has done at this market.
+pub fn bring_back(backup: Backup) {
+  @diary.read_again()
+  lost = backup.days_lost_by(@saved_days)
+  if lost.markets.is_empty() { return }
+  overwrite(lost)
+  catch_up()
+}
+
+// Saves these days in place of whatever is at their markets.
+fn overwrite(days: Diary) {
+  // Another tab reads a day when the diary changes, so a mark that's to go has to be gone by then.
+  @late_markets.change(it => {
+    it.numbers.retain(market => not days.markets.has(market))
+    it.numbers.add_all(days.late)
+  })
+
+  @diary.change(it => {
+    for market, visits in days.markets {
+      it.put(market, Entry { visits, is_late: days.late.has(market) })
+    }
+  })
+
+  @take_backs.change(it => {
+    for market, visits in days.markets { it.add(market, visits) }
+  })
+}
+
+// Follows what another tab has done at this market, or what the backup has brought back.
 fn catch_up() {
-  if not @saved_days.has_news(@day.market.number, saved_visits(@day)) { return }
+  if not @saved_days.markets.has(@day.market.number) { return }
+  @entry = @saved_days.entry_at(@day.market.number)
+  if @entry.visits == saved_visits(@day) { return }
 
   // Saved moves that no longer fit can come to the same day, and then the draft should stay.
   resumed = day_at(@day.market.number)

@@ -67,7 +67,7 @@ test "the link to the market that's on the screen just closes the ledger" {
   tab.click("Ledger")
   tab.click(each("1 March, today", "Close"))
   expect tab.count(css("dialog")) == 0 and drafted(tab) == "BAND"
-  expect tab.stored_keys(:local).is_empty()
+  expect tab.stored_keys(:local).is_empty() and tab.stored_file("backup") is none
 }
 
 test "opening a date in another tab leaves the ledger open" {
