@@ -136,3 +136,48 @@ test "days that are cleared don't come back" with Clock = clock_at(8) {
   expect standing(tab) == "GOLD, 23 coins against SAND, with 3 tea"
   expect in_ledger(tab, 8) == "8 January, today; 0 days"
 }
+
+const warning = "Some saved days couldn’t be read."
+
+fn cut_short(text: Str) -> Text { text[..text.size - 10] }
+
+// Damages the diary behind the page's back, and returns what's left of it.
+fn cut_diary(tab: BrowserTab) -> Text {
+  damaged = cut_short(tab.stored(:local, "diary") else "")
+  tab.store(:local, "diary", damaged, is_heard: false)
+  damaged
+}
+
+fn backup_text(tab: BrowserTab) -> Text { tab.stored_file("backup")?.text() else "" }
+
+test "damaged days are told of until that's dismissed, and their text is kept"
+    with Clock = clock_at(8) {
+  set_time_limit(120s)
+  tab = open_market()
+  buy(tab, best_moves)
+  (damaged, damaged_backup) = (cut_diary(tab), cut_short(backup_text(tab)))
+  tab.store_file("backup", damaged_backup.bytes)
+  tab.reload()
+  expect standing(tab) == "GOLD, 23 coins against SAND, with 3 tea" and tab.is_visible(warning)
+  make_moves(tab, "BAND")
+  tab.reload()
+  expect standing(tab) == "BOLD, 24 coins against BAND, with 3 tea" and tab.is_visible(warning)
+  tab.click("Dismiss")
+  expect not tab.is_visible(warning)
+  tab.reload()
+  expect not tab.is_visible(warning) and tab.stored(:local, "diary.unread") == damaged
+  expect tab.stored_file("backup.unread")?.text() == damaged_backup
+}
+
+test "a damaged diary comes back from a sound backup, with no warning" {
+  set_time_limit(120s)
+  tab = open_market()
+  buy(tab, best_moves)
+  damaged = cut_diary(tab)
+  for _ in 0..2 {
+    tab.reload()
+    expect text_of(tab, ".total") == "Total paid 57" and not tab.is_visible(warning)
+  }
+
+  expect tab.stored(:local, "diary.unread") == damaged
+}
