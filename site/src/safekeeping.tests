@@ -181,3 +181,61 @@ test "a damaged diary comes back from a sound backup, with no warning" {
 
   expect tab.stored(:local, "diary.unread") == damaged
 }
+
+// What can befall a copy of the saved days. An outdated one is from before the last purchase.
+type Fate = sound | cut | garbled | missing | outdated
+
+fn after_fate(fate: Fate, text: Str, older: Str) -> Text? {
+  match fate {
+    :sound => "{text}"
+    :cut => cut_short(text)
+    :garbled => "not JSON"
+    :missing => none
+    :outdated => "{older}"
+  }
+}
+
+test "whatever can't be read, and whoever finds it, the day comes back or the page says so" {
+  set_time_limit(120s)
+  (diary_fate, backup_fate): (Fate, Fate) = each(
+    (:cut, :sound),
+    (:garbled, :sound),
+    (:sound, :cut),
+    (:cut, :outdated),
+    (:outdated, :cut),
+    (:garbled, :garbled),
+    (:garbled, :missing),
+    (:missing, :garbled),
+  )
+  tab = open_market()
+  make_moves(tab, "BAND BALD")
+  (older, older_backup) = (tab.stored(:local, "diary") else "", backup_text(tab))
+  tab.click("Pay 19 coins")
+  diary = after_fate(diary_fate, tab.stored(:local, "diary") else "", older)
+  backup = after_fate(backup_fate, backup_text(tab), older_backup)
+
+  // This browser's page has read its empty storage, and hears nothing of the damage.
+  other = open_tab("/?market=9", browser: "damaged")
+  other.store(:local, "diary", diary, is_heard: false)
+  if backup is some(text) { other.store_file("backup", text.bytes) }
+  is_diary_damaged = diary_fate is :cut | :garbled
+  match each("reload", "step", "older tab") {
+    "step" if is_diary_damaged => other.click("Walk away")
+    "older tab" if is_diary_damaged => {
+      other.store(:local, "diary.unread", diary, is_heard: false)
+      other.store(:local, "diary", `{"markets":[],"late":[]}`, is_heard: false)
+    }
+    else => {}
+  }
+
+  on_disk = local_texts(other)
+  other.visit("/?market=8")
+  has_sound_copy = diary_fate == :sound or backup_fate == :sound
+  for _ in 0..2 {
+    expect (text_of(other, ".basket b") == "19") == has_sound_copy
+    expect other.is_visible(warning) == not has_sound_copy
+    kill_and_reopen(other, on_disk)
+  }
+
+  if is_diary_damaged { expect other.stored(:local, "diary.unread") == diary }
+}
