@@ -18,6 +18,7 @@ import ./views/keys
 import ./views/ledger { Ledger }
 import ./views/scene { Scene }
 import ./views/standing { Standing }
+import ./views/warning { Warning }
 
 const config = site.Config { base: "./" }
 
@@ -59,6 +60,7 @@ view Page() {
       </button>
       <Help/>
     </header>
+    if safekeeping.has_lost_days { <Warning is_at_stall={shopping.day.visit is not none}/> }
     if shopping.day.visit is some(visit) {
       <AtStall key={visit.stall} visit={visit}/>
     } else {

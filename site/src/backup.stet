@@ -1,10 +1,11 @@
 // A second copy of the saved days, which is kept where a killed browser can't undo it. Either copy
 // may be the older one, so they're compared a day at a time.
 import json { Json }
+import ./damage { Damage }
 import ./market { MarketNumber }
 import ./saving { Diary, SavedVisit, has_more_bought }
 
-pub data Backup { diary: Diary = Diary {} }
+pub data Backup { diary: Diary = Diary {}, damage: Damage = Damage {} }
 pub Backup is Json { is_saved = true }
 
 // The backup's days that should take the place of what this diary has at their markets.

@@ -239,3 +239,29 @@ test "whatever can't be read, and whoever finds it, the day comes back or the pa
 
   if is_diary_damaged { expect other.stored(:local, "diary.unread") == diary }
 }
+
+test "the same damage is told of again, and a dismissal outlasts a kill and reaches other tabs" {
+  tab = open_market()
+  for _ in 0..2 {
+    other = open_tab("/?market=9")
+    tab.store(:local, "diary", "not JSON", is_heard: false)
+    tab.reload()
+    expect tab.is_visible(warning) and other.is_visible(warning)
+    on_disk = local_texts(tab)
+    other.click("Dismiss")
+    expect not tab.is_visible(warning)
+    other.close()
+    kill_and_reopen(tab, on_disk)
+    expect not tab.is_visible(warning)
+  }
+}
+
+test "the warning can be dismissed when storage is full" {
+  tab = open_market()
+  tab.store(:local, "diary", "not JSON")
+  tab.set_storage_full(true)
+  tab.reload()
+  tab.click(css(".warning button"))
+  tab.click("Walk away")
+  expect not tab.is_visible(warning) and tab.stored(:local, "diary") == "not JSON"
+}

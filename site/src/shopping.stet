@@ -21,6 +21,8 @@ live take_backs = storage.slot("taken_back", TakeBacks {}, on.outside_change: ca
 pub live saved_days =
   @diary.value.with_take_backs(@take_backs.value).with_late_marks(@late_markets.value.numbers)
 
+pub live is_diary_unreadable = @diary.is_unreadable
+
 pub var today: MarketNumber = todays_market()
 pub var day: Day = day_at(addressed_market())
 
