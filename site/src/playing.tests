@@ -2,7 +2,7 @@
 //
 //   A1 B8 C7 D1 E8 F7 G7 H4 I5 J3 K9 L9 M2 N8 O6 P9 Q5 R1 S6 T2 U3 V3 W4 X6 Y4 Z2
 import clock { FakeClock }
-import test_tabs { BrowserTab, css, open_tab, wait }
+import test_tabs { BrowserTab, becomes_true, css, open_tab, wait }
 import ./fixtures { best_moves_at }
 
 pub fn open_market() -> BrowserTab { open_tab("/?market=8") }
@@ -56,6 +56,16 @@ pub fn finish(tab: BrowserTab, market: Int) { buy(tab, best_moves_at(market)) }
 // A clock that starts at 09:00 UTC on this market's date, where a test's own starts on market 60's.
 pub fn clock_at(market: Int) -> FakeClock {
   FakeClock { ms: FakeClock().ms + (24h * (market - 60)).ms() }
+}
+
+// What the ledger says of a date in January, and its streak.
+pub fn in_ledger(tab: BrowserTab, market: Int) -> Text {
+  tab.click("Ledger")
+  expect becomes_true(5s, () => not tab.has_text(css(".ledger"), "…"))
+  date = tab.name_of(css(".ledger a[href$='?market={market}']"))
+  streak = tab.texts(css(".streaks dd"))[0]
+  tab.click("Close")
+  "{date}; {streak}"
 }
 
 pub type LocalTexts = List<(Text, Text)>

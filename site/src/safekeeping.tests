@@ -1,21 +1,11 @@
-import test_tabs { BrowserTab, becomes_true, css, open_blank_tab, open_tab, wait }
+import test_tabs { BrowserTab, css, open_blank_tab, open_tab, wait }
 import ./fixtures { best_moves, saved_purchases }
 import ./playing {
-  buy, clear_storage, clock_at, kill_and_reopen, local_texts, make_moves, open_market, standing,
+  buy, clear_storage, clock_at, in_ledger, kill_and_reopen, local_texts, make_moves, open_market, standing,
   text_of,
 }
 
 with test_tabs
-
-// What the ledger says of a date in January, and its streak.
-fn in_ledger(tab: BrowserTab, market: Int) -> Text {
-  tab.click("Ledger")
-  expect becomes_true(5s, () => not tab.has_text(css(".ledger"), "…"))
-  date = tab.name_of(css(".ledger a[href$='?market={market}']"))
-  streak = tab.texts(css(".streaks dd"))[0]
-  tab.click("Close")
-  "{date}; {streak}"
-}
 
 test "a finished day outlasts a killed browser" with Clock = clock_at(8) {
   set_time_limit(120s)
