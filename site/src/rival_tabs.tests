@@ -1,9 +1,11 @@
 // Two tabs whose days began separately, because storage was cleared between them.
-import test_tabs { css, open_tab, wait }
-import ./fixtures { best_moves }
+import json
+import test_tabs { css, open_tab }
+import ./fixtures { best_moves, saved_purchases }
 import ./playing {
   buy, clear_storage, clock_at, in_ledger, make_moves, open_market, standing, text_of,
 }
+import ./saving { Diary, Entry, LateMarkets, resume, saved_visits }
 
 with test_tabs
 
@@ -49,4 +51,38 @@ test "a payment stands, though a save at another market hadn't been heard of" {
   tab.store(:local, "diary", saved, is_heard: false)
   tab.click("Pay 19 coins")
   expect text_of(tab, ".basket b") == "19"
+}
+
+fn diary_with(haggles: [Text], is_late: Bool) -> Diary {
+  var diary = Diary {}
+  diary.put(8, Entry { visits: saved_visits(resume(8, saved_purchases(haggles))), is_late })
+  diary
+}
+
+test "a tab keeps its day, and its lateness, just when it has more bought than the saved one"
+    with Clock = clock_at(8) {
+  set_time_limit(120s)
+  (own_count, rival_count) = each((1, 0), (2, 1), (4, 3), (1, 1), (1, 2))
+  (is_own_late, is_heard) = (each(false, true), each(true, false))
+  own = diary_with(best_moves[..own_count], is_own_late)
+  rival = diary_with((["BAND BALD"] + best_moves[1..])[..rival_count], not is_own_late)
+  tab = open_market()
+  tab.store(:local, "diary", json.encode(own))
+  clear_storage(tab, is_heard)
+  tab.store(:local, "diary", json.encode(rival), is_heard)
+  tab.store(:local, "late", json.encode(LateMarkets { numbers: rival.late }), is_heard)
+
+  // A tab that has missed the save finds it at its next step.
+  if not is_heard { tab.click("Ask for a tip") }
+  is_kept = own_count > rival_count
+  prices = if is_kept { ["11", "18", "10", "13"][..own_count] } else { ["19", "18"][..rival_count] }
+  for it in [tab, open_market()] {
+    expect text_of(it, ".basket b") == prices.join(" | ")
+    expect it.count(css(".tip")) == Int(is_kept and not is_heard)
+    expect it.is_visible(overruled) == (it == tab and not is_kept and not is_heard)
+  }
+
+  tab.reload()
+  buy(tab, best_moves[prices.size..])
+  expect in_ledger(tab, 8).contains("late") == (is_own_late == is_kept)
 }
