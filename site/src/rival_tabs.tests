@@ -1,6 +1,6 @@
 // Two tabs whose days began separately, because storage was cleared between them.
 import json
-import test_tabs { css, open_tab }
+import test_tabs { css, wait }
 import ./fixtures { best_moves, saved_purchases }
 import ./playing {
   buy, clear_storage, clock_at, in_ledger, make_moves, open_market, standing, text_of,
@@ -69,8 +69,8 @@ test "a tab keeps its day, and its lateness, just when it has more bought than t
   tab = open_market()
   tab.store(:local, "diary", json.encode(own))
   clear_storage(tab, is_heard)
-  tab.store(:local, "diary", json.encode(rival), is_heard)
   tab.store(:local, "late", json.encode(LateMarkets { numbers: rival.late }), is_heard)
+  tab.store(:local, "diary", json.encode(rival), is_heard)
 
   // A tab that has missed the save finds it at its next step.
   if not is_heard { tab.click("Ask for a tip") }
@@ -85,4 +85,18 @@ test "a tab keeps its day, and its lateness, just when it has more bought than t
   tab.reload()
   buy(tab, best_moves[prices.size..])
   expect in_ledger(tab, 8).contains("late") == (is_own_late == is_kept)
+}
+
+test "a day that was on time stays so, when a new tab begins it again too late"
+    with Clock = clock_at(8) {
+  set_time_limit(120s)
+  first = open_market()
+  buy(first, best_moves)
+  clear_storage(first)
+  wait(24h)
+  second = open_market()
+  second.click("Walk away")
+  for tab in [first, second, open_market()] {
+    expect in_ledger(tab, 8) == "8 January, 15 of 15 stars, flawless; 1 day"
+  }
 }

@@ -1,8 +1,8 @@
 import test_tabs { BrowserTab, css, open_blank_tab, open_tab, wait }
 import ./fixtures { best_moves, saved_purchases }
 import ./playing {
-  buy, clear_storage, clock_at, in_ledger, kill_and_reopen, local_texts, make_moves, open_market, standing,
-  text_of,
+  buy, clear_storage, clock_at, in_ledger, kill_and_reopen, local_texts, make_moves, open_market,
+  standing, text_of,
 }
 
 with test_tabs

@@ -9,13 +9,16 @@ import ./drafts { Draft, blank_draft, choices_in }
 import ./haggle { Move }
 import ./market { MarketNumber, market_on }
 import ./receipt { Receipt }
-import ./saving { Diary, Entry, LateMarkets, TakeBacks, resume, saved_visits }
+import ./saving { Diary, Entry, LateMarkets, TakeBacks, has_more_bought, resume, saved_visits }
 import ./streaks { Streaks }
 import ./words { Letter, Position }
 
 live diary = storage.slot("diary", Diary {}, on.outside_change: catch_up())
 live late_markets = storage.slot("late", LateMarkets {})
 live take_backs = storage.slot("taken_back", TakeBacks {}, on.outside_change: catch_up())
+
+// The days that an open tab has saved its own over, so that their tabs can say what became of them.
+live overruled = storage.slot("overruled", Diary {})
 
 // Days are read from this, and not from the diary itself, which may have lost its marks.
 pub live saved_days =
@@ -29,6 +32,10 @@ pub var day: Day = day_at(addressed_market())
 // What this tab last read or saved of its day. If storage is cleared, this still knows whether the
 // day was begun in time.
 var entry: Entry = @saved_days.entry_at(@day.market.number)
+
+// Whether another tab has saved a day with fewer things bought, as it may once storage is cleared.
+live is_ahead = @saved_days.markets.get(@day.market.number) is some(saved)
+  and has_more_bought(@day.market.number, @entry.visits, saved)
 
 pub live is_today = @day.market.number == @today
 pub live market_to_finish = @saved_days.latest_unfinished(@today)
@@ -68,6 +75,13 @@ task follow_calendar {
     await sleep(20s)
     read_calendar()
   }
+}
+
+task keep_purchases {
+  run while @is_ahead
+
+  @diary.read_again()
+  if @is_ahead { overrule_with(@entry) }
 }
 
 pub fn read_calendar() { @today = todays_market() }
@@ -139,22 +153,45 @@ fn day_at(market: MarketNumber) -> Day { resume(market, @saved_days.visits_to(ma
 fn save() {
   // A step just after midnight can come before the calendar is next read.
   read_calendar()
-  market = @day.market.number
-  next = @entry.after_step(saved_visits(@day), market, @today)
+  (market, stepped) = (@day.market.number, @day)
+  next = @entry.after_step(saved_visits(stepped), market, @today)
 
-  // `value` is what this tab has heard of, and `change` is given what's really there.
+  // `value` is what this tab has heard of, until it's read again.
   known = @diary.value.visits_to(market)
+  @diary.read_again()
+
+  // A tab that overrules this day removes its mark, which has to be there by the time it hears.
+  if next.is_late and not @diary.value.has_news(market, known) {
+    _ = @late_markets.change(it => it.numbers.add(market))
+  }
+
   if @diary.change(it => it.record(market, known, next)) {
-    if next.is_late { _ = @late_markets.change(it => it.numbers.add(market)) }
     if next.visits.any(visit => visit.has_taken_back) {
       @take_backs.change(it => it.add(market, next.visits))
     }
-
-    @entry = next
+  } else if @is_ahead {
+    overrule_with(next)
   } else {
     load(day_at(market))
-    toasts.show("Another tab got there first, so that step wasn’t taken.")
+    return say_step_was_dropped()
   }
+
+  // Any news in the diary, even of another market, has run catch_up, which undid the step.
+  (@day, @entry) = (stepped, next)
+}
+
+fn say_step_was_dropped() {
+  toasts.show("Another tab got there first, so that step wasn’t taken.")
+}
+
+fn overrule_with(own: Entry) {
+  market = @day.market.number
+  rival = @saved_days.entry_at(market)
+  @overruled.change(it => it.put(market, rival))
+
+  var days = Diary {}
+  days.put(market, own)
+  overwrite(days)
 }
 
 pub fn bring_back(backup: Backup) {
@@ -186,13 +223,21 @@ fn overwrite(days: Diary) {
 
 // Follows what another tab has done at this market, or what the backup has brought back.
 fn catch_up() {
-  if not @saved_days.markets.has(@day.market.number) { return }
-  @entry = @saved_days.entry_at(@day.market.number)
+  market = @day.market.number
+  if not @saved_days.markets.has(market) or @is_ahead { return }
+
+  // The tab that overruled this one wrote these first, but they may not have been heard of yet.
+  @overruled.read_again()
+  @late_markets.read_again()
+  was_overruled = @overruled.value.markets.get(market) == @entry.visits
+  @entry = @saved_days.entry_at(market)
   if @entry.visits == saved_visits(@day) { return }
 
   // Saved moves that no longer fit can come to the same day, and then the draft should stay.
-  resumed = day_at(@day.market.number)
-  if resumed != @day { load(resumed) }
+  resumed = day_at(market)
+  if resumed == @day { return }
+  load(resumed)
+  if was_overruled { say_step_was_dropped() }
 }
 
 fn load(take resumed: Day) {
