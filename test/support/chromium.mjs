@@ -54,10 +54,14 @@ export function startBrowser() {
   });
 
   return {
-    async openTab(address) {
-      const { targetId } = await send("Target.createTarget", { url: origin + address });
+    // `setUp` is a script that runs before the page's own.
+    async openTab(address, setUp = "") {
+      const { targetId } = await send("Target.createTarget", { url: "about:blank" });
       const { sessionId } = await send("Target.attachToTarget", { targetId, flatten: true });
       const tab = tabOn((method, params) => send(method, params, sessionId));
+      await tab.send("Page.enable");
+      await tab.send("Page.addScriptToEvaluateOnNewDocument", { source: setUp });
+      await tab.send("Page.navigate", { url: origin + address });
       await tab.shows("h1", "Meet Me at a Word");
       return tab;
     },
@@ -109,6 +113,12 @@ function tabOn(send) {
 
   return { send, run, text, click, shows, play };
 }
+
+// A script for `openTab`, which starts the page's clock at noon on this day of January 2027.
+export const inJanuary = day => `{
+  const [now, ahead] = [Date.now, new Date(2027, 0, ${day}, 12) - Date.now()];
+  Date.now = () => now() + ahead;
+}`;
 
 // The best moves at each stall of market 8.
 export const bestDay = [
