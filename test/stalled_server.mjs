@@ -1,7 +1,7 @@
 #!/usr/bin/env node
 // A full month's figures fill in, though the server never answers the request for a worker.
 import { readFileSync } from "node:fs";
-import { inJanuary, site, startBrowser } from "./support/chromium.mjs";
+import { inJanuary, network, startBrowser } from "./support/chromium.mjs";
 
 // Each line has the best moves at one market.
 const days = readFileSync(new URL("support/january.txt", import.meta.url), "utf8").trim().split("\n");
@@ -9,7 +9,7 @@ const bought = moves => ({ moves: moves.split(" "), tries: 1, has_tip: false, is
 const diary = JSON.stringify({ markets: days.map((day, at) => [at + 1, day.split("; ").map(bought)]) });
 
 const tab = await startBrowser().openTab("/", `${inJanuary(31)} localStorage.diary = '${diary}'`);
-site.is_stalled = true;
+network.carry = () => {};
 const start = Date.now();
 await tab.click(".to-ledger");
 await tab.shows(".sums dd", "31 | 465 of 465 | 1701 | 1701");

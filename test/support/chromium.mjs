@@ -1,5 +1,5 @@
 // Serves the built site, and drives a real Chromium at it, for what a page test can't do: kill the
-// browser, or leave its requests unanswered.
+// browser, or hold up its downloads.
 import { spawn, spawnSync } from "node:child_process";
 import { existsSync, mkdtempSync, readFileSync, rmSync, writeFileSync } from "node:fs";
 import { createServer } from "node:http";
@@ -15,13 +15,12 @@ if (spawnSync(chromium, ["--version"]).error) {
 
 const types = { ".html": "text/html", ".js": "text/javascript", ".svg": "image/svg+xml" };
 
-// While `site.is_stalled`, requests are taken and never answered.
-export const site = { folder: process.env.SITE, is_stalled: false };
+// A script may set `network.carry`, to choose what becomes of each response from then on.
+export const network = { carry: (response, body) => response.end(body) };
 const server = createServer((request, response) => {
-  if (site.is_stalled) return;
-  const path = join(site.folder, request.url.split("?")[0].replace(/\/$/, "/index.html"));
+  const path = join(process.env.SITE, request.url.split("?")[0].replace(/\/$/, "/index.html"));
   if (!existsSync(path)) return response.writeHead(404).end();
-  response.writeHead(200, { "content-type": types[extname(path)] }).end(readFileSync(path));
+  network.carry(response.setHeader("content-type", types[extname(path)]), readFileSync(path));
 });
 await new Promise(done => server.listen(process.env.PORT, "127.0.0.1", done));
 export const origin = `http://127.0.0.1:${server.address().port}`;
@@ -88,9 +87,8 @@ function tabOn(send) {
     await sleep(30);
   }
 
-  // Page tests check how soon things come, on a clock that a busy machine doesn't slow.
-  async function shows(selector, expected) {
-    const deadline = Date.now() + 30_000;
+  async function shows(selector, expected, seconds = 30) {
+    const deadline = Date.now() + seconds * 1000;
     while (await text(selector) !== expected) {
       if (Date.now() > deadline) throw Error(`${selector} has "${await text(selector)}", not "${expected}"`);
       await sleep(20);
