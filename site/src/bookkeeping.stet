@@ -20,23 +20,46 @@ pub live squares = squares_of(@month, shopping.known_days, @scores, shopping.tod
 // A day takes about a tenth of a second to work out, so several cores share a month.
 const days_at_once = 4
 
-live pending = @squares.filter(square => square.figures() == :pending).map(square => square.market)
+// A worker's script has to be downloaded, which may fail or never end. So the workers only have a
+// head start, and the page does whatever they leave.
+const head_start = 1s
+var have_workers_failed = false
 
-task fill_in_figures {
-  run while @is_open and not @pending.is_empty()
+live pending = @squares.filter(square => square.figures() == :pending).map(square => square.market)
+live is_filling_in = @is_open and not @pending.is_empty()
+
+task fill_in_by_workers {
+  run while @is_filling_in
 
   claim never uses Storage.set
 
-  while not @pending.is_empty() {
+  @have_workers_failed = false
+  while not @pending.is_empty() and not @have_workers_failed {
     markets = @pending[..min(@pending.size, days_at_once)]
     days = markets.map(market => (market, shopping.known_days.visits_to(market)))
     answers =
       await all_of(days, ((market, visits)) => await worker.run(() => Reckoning(market, visits)))
+    @have_workers_failed = answers.any(answer => answer is none)
     for place, (market, visits) in days {
-      // A worker can't be loaded once the device is offline. The page then draws between two days.
-      if answers[place] is none { await sleep(20ms) }
-      @scores.add(answers[place] else Reckoning(market, visits))
+      // A late answer may be for moves that have since been replaced, and worked out again.
+      if answers[place] is some(reckoning) and visits == shopping.known_days.visits_to(market) {
+        @scores.add(reckoning)
+      }
     }
+  }
+}
+
+// This starts from the end of the month that the workers don't, and draws between two days.
+task fill_in_here {
+  run while @is_filling_in
+
+  claim never uses Storage.set
+
+  await race(() => await sleep(head_start), () => await until @have_workers_failed)
+  loop {
+    await sleep(20ms)
+    market = @pending.last() else return
+    @scores.add(Reckoning(market, shopping.known_days.visits_to(market)))
   }
 }
 
