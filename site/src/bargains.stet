@@ -2,6 +2,7 @@
 import ./forecasts { rounds_from }
 import ./haggle { Haggle, Move, Round, Standing }
 import ./ladders { Ladders }
+import ./neighbors { Neighbors }
 import ./prices { Prices }
 import ./rules { keeps_the_rules, replay, standing_after }
 import ./words { Word }
@@ -71,6 +72,7 @@ fn play_out(start: Haggle, plan: Plan) -> Haggle {
 fn cheapest_plan(prices: Prices, first: Standing) -> Plan {
   claim nobody_pays_less(prices, first, result.price)
 
+  neighbors = Neighbors()
   var ladders = Map<Word, Ladders>()
   var seen = Set.of([first])
   var waiting = Deque<(Standing, List<Move>)>()
@@ -87,7 +89,10 @@ fn cheapest_plan(prices: Prices, first: Standing) -> Plan {
       continue
     }
 
-    if not ladders.has(standing.ask) { ladders[standing.ask] = Ladders.to(standing.ask) }
+    if not ladders.has(standing.ask) {
+      ladders[standing.ask] = Ladders.search(neighbors, standing.ask)
+    }
+
     queue_unseen(
       edit waiting,
       edit seen,

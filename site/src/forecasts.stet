@@ -2,7 +2,7 @@
 import ./distances { is_between, ladders_measure_distance, next_rungs }
 import ./haggle { Move, Round, Standing, stride, walking_cost }
 import ./ladders { Ladders }
-import ./merchant { dearest, is_concession }
+import ./merchant { dearest, is_concession, shortens }
 import ./neighbors { neighbors_of }
 import ./prices { Prices }
 import ./rules { is_allowed, keeps_the_rules, offer_after, standing_after, tea_for }
@@ -80,6 +80,7 @@ fn predict_answer(prices: Prices, to_ask: Ladders, offer: Word) -> Word {
     }
   }
 
+  prove every word: Word { rungs.has(word) == shortens(ask, offer, word) }
   dearest(prices, rungs)
 }
 

@@ -1,6 +1,6 @@
 // A ladder is a list of words in which each is one step from the last. This finds how long the
 // shortest ones are.
-import ./neighbors { neighbors_of }
+import ./neighbors { Neighbors }
 import ./words { Word, is_step, word_count }
 
 // A word is `length` steps from the goal, and the first of them is to `next`.
@@ -34,24 +34,33 @@ spec fn is_explored(routes: [Route?], word: Word) -> Bool {
   }
 }
 
-// Searches outward from the goal, one ring of words at a time.
 pub fn Ladders.to(goal: Word) -> Ladders {
+  claim result.goal == goal
+  claim never panics
+  claim terminates
+
+  Ladders.search(Neighbors(), goal)
+}
+
+// Searches outward from the goal, one ring of words at a time.
+pub fn Ladders.search(all: Neighbors, goal: Word) -> Ladders {
   claim result.goal == goal
   claim never panics
   claim terminates
 
   var routes = List<Route?>.filled(word_count, none)
   routes[goal] = Route { length: 0, next: goal }
-  var ring: Size = 0
+  var ring: Size = 0, words: List<Word> = [goal]
   loop {
     // The inner rings are explored, and nothing beyond this one has a route.
-    invariant is_searched_up_to(routes, goal, ring)
+    invariant is_searched_up_to(routes, goal, ring) and is_ring(routes, ring, words)
 
     // Each ring reaches at least one more word, so the rings run out.
     invariant ring + count_unreached(routes) <= word_count
     decreases count_unreached(routes)
 
-    if not explore_ring(edit routes, goal, ring) { return Ladders { goal, routes } }
+    words = explore_ring(all, edit routes, goal, ring, words)
+    if words.is_empty() { return Ladders { goal, routes } }
     ring += 1
   }
 }
@@ -66,55 +75,68 @@ spec fn is_searched_up_to(routes: [Route?], goal: Word, ring: Int) -> Bool {
   }
 }
 
-// Gives a route to each new neighbor of the words in this ring. Returns whether there were any.
-fn explore_ring(edit routes: [Route?], goal: Word, ring: Size) -> Bool {
-  proved require is_searched_up_to(routes, goal, ring)
-  claim is_searched_up_to(routes, goal, ring + 1)
-  claim result or every word: Word { is_explored(routes, word) }
-  claim count_unreached(routes) + Int(result) <= count_unreached(old routes)
-
-  var has_grown = false
-  for word in 0..word_count {
-    invariant leads_to(routes, goal) and only_adds(old routes, routes, ring + 1)
-    invariant has_grown or routes == old routes
-    invariant count_unreached(routes) + Int(has_grown) <= count_unreached(old routes)
-    invariant every earlier in 0..word {
-      if routes[earlier]?.length == ring { is_explored(routes, earlier) }
-    }
-
-    if routes[word]?.length == ring and explore_word(edit routes, goal, word, ring) {
-      has_grown = true
-    }
-  }
-
-  has_grown
+// These are just the words that are `ring` steps from the goal.
+spec fn is_ring(routes: [Route?], ring: Int, words: [Word]) -> Bool {
+  routes.size == word_count
+    and every word: Word { words.has(word) == (routes[word]?.length == ring) }
 }
 
-fn explore_word(edit routes: [Route?], goal: Word, word: Word, ring: Size) -> Bool {
-  proved require routes.size == word_count
+// Gives a route to each new neighbor of the words in this ring, and returns those neighbors.
+fn explore_ring(
+  all: Neighbors,
+  edit routes: [Route?],
+  goal: Word,
+  ring: Size,
+  words: [Word],
+) -> List<Word> {
+  proved require is_searched_up_to(routes, goal, ring) and is_ring(routes, ring, words)
+  claim is_searched_up_to(routes, goal, ring + 1) and is_ring(routes, ring + 1, result)
+  claim count_unreached(routes) + result.size <= count_unreached(old routes)
+
+  var reached = List<Word>()
+  for done, word in words {
+    invariant leads_to(routes, goal) and only_adds(old routes, routes, ring + 1)
+    invariant is_ring(routes, ring + 1, reached)
+    invariant count_unreached(routes) + reached.size <= count_unreached(old routes)
+    invariant every earlier in words[..done] { is_explored(routes, earlier) }
+
+    explore_word(all, edit routes, edit reached, goal, word, ring)
+  }
+
+  reached
+}
+
+fn explore_word(
+  all: Neighbors,
+  edit routes: [Route?],
+  edit reached: List<Word>,
+  goal: Word,
+  word: Word,
+  ring: Size,
+) {
+  proved require is_ring(routes, ring + 1, reached)
     and leads_to(routes, goal)
     and routes[word]?.length == ring
   claim leads_to(routes, goal) and only_adds(old routes, routes, ring + 1)
-  claim result or routes == old routes
-  claim count_unreached(routes) + Int(result) <= count_unreached(old routes)
+  claim is_ring(routes, ring + 1, reached)
+  claim count_unreached(routes) + reached.size <= count_unreached(old routes) + (old reached).size
   claim every other: Word {
     if is_step(word, other) { routes[other] is not none }
   }
 
-  var has_grown = false
-  neighbors = neighbors_of(word)
+  neighbors = all.of(word)
   for done, other in neighbors {
     invariant leads_to(routes, goal) and only_adds(old routes, routes, ring + 1)
+    invariant is_ring(routes, ring + 1, reached)
     invariant every earlier in neighbors[..done] { routes[earlier] is not none }
-    invariant count_unreached(routes) + Int(has_grown) <= count_unreached(old routes)
+    invariant count_unreached(routes) + reached.size
+      <= count_unreached(old routes) + (old reached).size
 
     if routes[other] is none {
       routes[other] = Route { length: ring + 1, next: word }
-      has_grown = true
+      reached.push(other)
     }
   }
-
-  has_grown
 }
 
 spec fn only_adds(before: [Route?], after: [Route?], length: Int) -> Bool {

@@ -1,4 +1,5 @@
 import graph
+import ./neighbors { neighbors_of }
 import ./words { listed }
 
 fn steps_between(from: Str, to: Str) -> Size? { Ladders.to(listed(to)).steps_from(listed(from)) }

@@ -10,6 +10,21 @@ pub fn neighbors_of(word: Word) -> [Word] {
   neighbor_table.rows.get(word) else panic("every word has a row")
 }
 
+// The table's rows in a List, which is far quicker to read, for code that reads them all many
+// times. The constant can't be one, since the prover then tries to check it by value.
+pub type Neighbors { rows: List<List<Word>> }
+  claim @rows.size == word_count and every word: Word { is_row_for(word, @rows[word]) }
+
+pub fn Neighbors.new() -> Neighbors {
+  Neighbors { rows: List.filled_by(word_count, word => neighbors_of(word).list()) }
+}
+
+pub fn Neighbors.of(self, word: Word) -> [Word] {
+  claim every other: Word { result.has(other) == is_step(word, other) }
+
+  @rows[word]
+}
+
 type Table { rows: Map<Word, List<Word>> }
   claim every word: Word { @rows.get(word) is some(row) and is_row_for(word, row) }
 
