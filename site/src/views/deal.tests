@@ -1,5 +1,5 @@
-import test_tabs { css, open_tab }
-import ../playing { asking, buy, drafted, make_moves, open_market, pick, text_of }
+import test_tabs { BrowserTab, css, open_tab }
+import ../playing { asking, buy, drafted, make_moves, open_market, pick, standing, text_of }
 
 with test_tabs
 
@@ -52,4 +52,34 @@ test "a tip names the best word, for this stall alone" {
   make_moves(tab, "BAND BALD")
   tab.click("Pay 19 coins")
   expect tab.is_visible("Ask for a tip")
+}
+
+// The labels of the buttons that are whole on a screen of 375 by 667, as it's scrolled now.
+fn in_sight(tab: BrowserTab) -> List<Text> {
+  buttons = css("main button")
+  var labels = List<Text>()
+  boxes = tab.bounding_boxes(buttons)
+  for index, label in tab.texts(buttons) {
+    box = boxes[index]
+    if box.x >= 0.0
+        and box.x + box.width <= 375.0
+        and box.y >= 0.0
+        and box.y + box.height <= 667.0 {
+      labels.push(label)
+    }
+  }
+
+  labels
+}
+
+test "on a phone, a slip into a deal can be taken back without scrolling, once" {
+  tab = open_market()
+  tab.resize(375, 667)
+  make_moves(tab, "BAND BOND")
+  expect in_sight(tab) == ["Pay 23 coins", "Haggle again", "Take back"]
+  tab.click(css(".deal button", text: "Take back"))
+  expect standing(tab) == "BOLD, 24 coins against BAND, with 3 tea"
+  make_moves(tab, "BOND")
+  tab.press("ctrl+z")
+  expect in_sight(tab) == ["Pay 23 coins", "Haggle again"] and tab.is_disabled("Taken back")
 }
