@@ -1,4 +1,5 @@
-import test_tabs { BrowserTab, css, open_tab }
+import test_tabs { BrowserTab, css, open_blank_tab, open_tab }
+import ../fixtures { best_moves }
 import ../playing { asking, buy, drafted, make_moves, open_market, pick, standing, text_of }
 
 with test_tabs
@@ -82,4 +83,36 @@ test "on a phone, a slip into a deal can be taken back without scrolling, once" 
   make_moves(tab, "BOND")
   tab.press("ctrl+z")
   expect in_sight(tab) == ["Pay 23 coins", "Haggle again"] and tab.is_disabled("Taken back")
+}
+
+// These end in a deal at each stall of market 8, and none at its best price.
+const dearer_moves: List<Text> = [
+  "HAND SAND WAND BAND",
+  "GAGS BAGS BANS BANK",
+  "CATS FATS HATS MATS BATS",
+  "STUD STUB STAB STAR SOAR",
+  "MALT MELT WELT WILT SILT SIFT",
+]
+
+test "at every stall's deal, a phone shows all that can be done about it" {
+  set_time_limit(120s)
+  tab = open_blank_tab()
+  if each(false, true) { tab.add_touch_screen() }
+
+  // The heading has its link, and the page its warning.
+  tab.store(:local, "diary", "not JSON")
+  tab.visit("/?market=8")
+  tab.resize(375, 667)
+  is_best = each(true, false)
+  for moves in if is_best { best_moves } else { dearer_moves } {
+    make_moves(tab, moves)
+    expected: List<Text> = if is_best { ["Take back"] } else { ["Haggle again", "Take back"] }
+    shown = in_sight(tab)
+    expect shown[0].starts_with("Pay") and shown[1..] == expected
+
+    // They're also on the first screen, wherever making the moves has scrolled to.
+    top = tab.bounding_box(css(".page")).y
+    for box in tab.bounding_boxes(css(".deal button")) { expect box.y + box.height - top <= 667.0 }
+    tab.click(css(".deal .primary"))
+  }
 }
