@@ -35,6 +35,14 @@ test "Take back ignores a second click" {
   expect asking(tab) == "GOLD, 23 coins"
 }
 
+test "so does the Take back that a narrow screen has at a deal" {
+  tab = open_market()
+  tab.resize(375, 667)
+  make_moves(tab, "BAND BOND")
+  second_click(tab, css(".deal .take-back"))
+  expect asking(tab) == "BOND, 23 coins"
+}
+
 test "Another market ignores a second click" {
   set_time_limit(120s)
   tab = open_market()

@@ -23,6 +23,11 @@ pub view Deal(visit: Visit, price: Int) {
           <Icon name={icons.rotate_ccw}/>"Haggle again"
         </button>
       }
+      if visit.can_take_back() {
+        <button class="take-back" on.click={if is_first_click(event) { shopping.take_back() }}>
+          <Icon name={icons.undo_2}/>"Take back"
+        </button>
+      }
     </div>
   </section>
 }
