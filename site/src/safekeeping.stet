@@ -28,8 +28,15 @@ task notice_damage {
   if damaged_diary() is not none { @damage.change(it => it.last_seen = none) }
 }
 
-task keep_backup {
+task follow_saves {
   restart on @wanted
+
+  back_up()
+}
+
+// This isn't in the task, where each step would start a slow read over again.
+action back_up() {
+  queue if running
 
   if new_damage() is not none { @is_backup_read = false }
   if not @is_backup_read {
