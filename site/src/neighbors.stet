@@ -11,7 +11,7 @@ pub fn neighbors_of(word: Word) -> [Word] {
 }
 
 // The table's rows in a List, which is far quicker to read, for code that reads them all many
-// times. The constant can't be one, since the prover then tries to check it by value.
+// times. The constant isn't one, because Stet couldn't prove that it kept its claim.
 pub type Neighbors { rows: List<List<Word>> }
   claim @rows.size == word_count and every word: Word { is_row_for(word, @rows[word]) }
 
