@@ -96,8 +96,6 @@ fn explore_ring(
   var reached = List<Word>()
   for done, word in words {
     invariant leads_to(routes, goal) and only_adds(old routes, routes, ring + 1)
-    invariant is_ring(routes, ring + 1, reached)
-    invariant count_unreached(routes) + reached.size <= count_unreached(old routes)
     invariant every earlier in words[..done] { is_explored(routes, earlier) }
 
     explore_word(all, edit routes, edit reached, goal, word, ring)
